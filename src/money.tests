@@ -1,0 +1,34 @@
+test "amounts are read as a spreadsheet shows them" {
+  expect parse_amount("1250") == 1250
+  expect parse_amount("1250.5") == 1250.50
+  expect parse_amount("$1,250,000.05") == 1_250_000.05
+  expect parse_amount("0") == 0
+}
+
+test "an amount that's unclear or out of range is refused" {
+  expect parse_amount(each("", "$", "ten", "12,50", "0,500", "1,2345", ",100", "1.234,50")) is none
+  expect parse_amount(each("-5", "(5)", "1.005", "1 000", "4.5E+11", "1000000000000.01")) is none
+}
+
+test "an amount that's shown reads back the same" (amount: Amount) {
+  expect parse_amount(dollars(amount)) == amount
+  expect parse_amount(short_dollars(amount)) == amount
+}
+
+test "a rate is a plain number of mills" {
+  expect parse_mills("4.123456") == 4.123456
+  expect parse_mills(each("", "1.2%", "-1", "1000.1", "1,5", "0.0000001")) is none
+}
+
+test "a tax is rounded to the nearest cent" {
+  expect tax_on(200_000, 4.5) == 900
+  expect tax_on(1, 5) == 0.01
+  expect tax_on(1, 4.999999) == 0
+  expect tax_on(1_000_000_000_000, 1000) == 1_000_000_000_000
+}
+
+test "a share is shown as all or nothing only if it is" {
+  expect percent(1, 3) == "33.3%"
+  expect percent(0, 0) == "0%" and percent(5, 5) == "100%"
+  expect percent(0.01, 500) == "<0.1%" and percent(499.99, 500) == ">99.9%"
+}
