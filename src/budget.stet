@@ -1,0 +1,54 @@
+// The budgets of all the districts together: what each fund spends, and what it passes on.
+import ./money { Amount, Usd }
+
+pub type FundId = index of Budget.funds
+pub type ServiceId = index of Budget.services
+
+// Something that residents get. Its group is what it's folded into when it's tiny.
+pub data Service { name: Text, group: Text, about: Text = "" }
+
+pub data Spending { service: ServiceId, amount: Amount }
+pub data Transfer { to: FundId, amount: Amount }
+
+pub data Fund {
+  name: Text,
+  about: Text = "",
+  spending: List<Spending> = [],
+  transfers: List<Transfer> = [],
+}
+
+pub data Budget { funds: List<Fund> = [], services: List<Service> = [] }
+
+pub fn Fund.spent(self) -> Usd { @spending.sum(item => item.amount) }
+
+pub fn Fund.passed_on(self) -> Usd { @transfers.sum(transfer => transfer.amount) }
+
+pub fn Fund.paid_out(self) -> Usd { @spent() + @passed_on() }
+
+// Transfers are left out, since the fund that gets one counts it when it spends it.
+pub fn Budget.spent(self) -> Usd { @funds.sum(fund => fund.spent()) }
+
+// Returns what each fund gets from the others.
+pub fn Budget.received(self) -> SideTable<FundId, Usd> {
+  var received = SideTable<FundId, Usd>.filled(@funds, 0)
+  for fund in @funds {
+    for transfer in fund.transfers { received[transfer.to] += transfer.amount }
+  }
+
+  received
+}
+
+// A fund that gets more from other funds than it pays out, so that part of the money can't be
+// followed.
+pub data Gap { fund: FundId, missing: Usd }
+
+pub fn Budget.gaps(self) -> List<Gap> {
+  received = @received()
+  var gaps = List<Gap>()
+  for id: FundId, fund in @funds {
+    missing = received[id] - fund.paid_out()
+    if missing > 0 { gaps.push(Gap { fund: id, missing }) }
+  }
+
+  gaps
+}

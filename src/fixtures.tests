@@ -1,0 +1,56 @@
+// Small budgets for tests, whose funds and services go by number.
+import ./budget { Budget, Fund, FundId, Service, ServiceId, Spending, Transfer }
+import ./money { Amount, Usd }
+
+pub const fund_count = 5
+pub const service_count = 6
+
+// Services 0 to 2 are in one group, 3 and 4 in another, and 5 is alone.
+const groups: List<Text> = ["Safety", "Safety", "Safety", "Culture", "Culture", "Roads"]
+
+pub type FundNumber = Int where 0 <= it < fund_count
+pub type ServiceNumber = Int where 0 <= it < service_count
+
+// A billion dollars leaves room to balance a fund that's paid many times.
+pub type RowAmount = Usd where 0 <= it <= 1_000_000_000
+
+pub type Row = spend(FundNumber, ServiceNumber, RowAmount) | pass(FundNumber, FundNumber, RowAmount)
+
+pub fn fund_id(budget: Budget, number: Int) -> FundId { FundId.at(budget.funds, number) }
+
+pub fn service_id(budget: Budget, number: Int) -> ServiceId {
+  ServiceId.at(budget.services, number)
+}
+
+pub fn budget_of(rows: [Row]) -> Budget {
+  var budget = Budget {
+    funds: List.filled_by(fund_count, n => Fund { name: "Fund {n}" }),
+    services: List.filled_by(service_count, n => Service { name: "Service {n}", group: groups[n] }),
+  }
+
+  for row in rows {
+    match row {
+      :spend(fund, number, amount) => {
+        service = service_id(budget, number)
+        budget.funds[fund].spending.push(Spending { service, amount })
+      }
+      :pass(from, number, amount) => {
+        to = fund_id(budget, number)
+        budget.funds[from].transfers.push(Transfer { to, amount })
+      }
+    }
+  }
+
+  budget
+}
+
+// Like `budget_of`, but a fund with a gap spends what's missing on the service of its own number.
+pub fn balanced_budget_of(rows: [Row]) -> Budget {
+  var budget = budget_of(rows)
+  for gap in budget.gaps() {
+    service = service_id(budget, Int(gap.fund))
+    budget.funds[gap.fund].spending.push(Spending { service, amount: Amount(gap.missing) })
+  }
+
+  budget
+}

@@ -1,0 +1,106 @@
+// Follows money from one fund, through any transfers, to where it's spent.
+//
+// Money in a fund is mixed, so it leaves in proportion to the fund's spending and transfers. Funds
+// may pay each other in a circle, so the shares are found by solving equations, not by walking.
+import ./budget { Budget, FundId, ServiceId }
+
+// The share of the money, from 0 to 1, that one fund finally spends on one service.
+pub data Outlet { fund: FundId, service: ServiceId, share: F64 }
+
+// The funds that money can reach from a source, nearest first, each with the one that it comes from
+// on a shortest route. The source comes first, and has none.
+pub type Routes { previous: Map<FundId, FundId?> }
+
+pub fn Routes.from(budget: Budget, source: FundId) -> Routes {
+  var previous = Map<FundId, FundId?>(), waiting = Deque<FundId>()
+  previous[source] = none
+  waiting.push_back(source)
+  while waiting.pop_front() is some(fund) {
+    for transfer in budget.funds[fund].transfers {
+      if transfer.amount == 0 or previous.has(transfer.to) { continue }
+      previous[transfer.to] = fund
+      waiting.push_back(transfer.to)
+    }
+  }
+
+  Routes { previous }
+}
+
+// Returns the funds on a shortest route from the source to a fund, including both ends.
+pub fn Routes.to(self, fund: FundId) -> List<FundId> {
+  var route: List<FundId> = [fund], at = fund
+  while (@previous.get(at) else panic("the fund is reached")) is some(before) {
+    route.push(before)
+    at = before
+  }
+
+  route.reversed()
+}
+
+// Returns everywhere that money paid into `source` is spent. The shares add up to 1, unless none of
+// it is ever spent. The budget has to be free of gaps.
+pub fn outlets(budget: Budget, source: FundId) -> List<Outlet> {
+  funds = Routes.from(budget, source).previous.keys()
+  concentrations = steady_state(rates_between(budget, funds))
+
+  var found = List<Outlet>()
+  for at, fund in funds {
+    for item in budget.funds[fund].spending {
+      share = concentrations[at] * F64(item.amount)
+      if share > 0 { found.push(Outlet { fund, service: item.service, share }) }
+    }
+  }
+
+  total = found.sum(outlet => outlet.share)
+  for edit outlet in found { outlet.share /= total }
+  found
+}
+
+// Returns what each of these funds pays to each other one. What's spent counts as paid back to the
+// first fund, as the next dollar of tax. That closes the system, so that it has a steady state.
+fn rates_between(budget: Budget, funds: [FundId]) -> List<List<F64>> {
+  var positions = Map<FundId, Int>()
+  for at, fund in funds { positions[fund] = at }
+
+  funds.map(fund => {
+    var rates = List.filled(funds.size, 0.0)
+    rates[0] = F64(budget.funds[fund].spent())
+    for transfer in budget.funds[fund].transfers {
+      if transfer.amount == 0 { continue }
+      to = positions.get(transfer.to) else panic("a fund that's paid is reached")
+      rates[to] += F64(transfer.amount)
+    }
+
+    rates
+  })
+}
+
+// Returns how much of each fund's money came from the first fund, relative to that fund's own.
+//
+// This is the Grassmann-Taksar-Heyman method, which takes out one fund at a time and reroutes what
+// went through it. It never subtracts, so it stays accurate even if a circle of transfers is far
+// larger than what leaves it. In a budget with no gaps, no result is above 1.
+fn steady_state(take rates: List<List<F64>>) -> List<F64> {
+  for last in reverse 1..rates.size {
+    onward = copy rates[last][..last]
+    leaving = onward.sum()
+    if leaving == 0 {
+      panic("in a budget with no gaps, money that enters a fund can leave it")
+    }
+
+    for edit payer in rates[..last] {
+      if payer[last] == 0 { continue }
+      part = payer[last] / leaving
+      payer[last] = part
+      for to, rate in onward { payer[to] += part * rate }
+    }
+  }
+
+  var concentrations = List.filled(rates.size, 0.0)
+  concentrations[0] = 1
+  for from, parts in rates {
+    for to in from + 1..rates.size { concentrations[to] += concentrations[from] * parts[to] }
+  }
+
+  concentrations
+}

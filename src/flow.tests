@@ -1,0 +1,70 @@
+import ./budget { Gap }
+import ./fixtures { Row, balanced_budget_of, budget_of, fund_id, service_count }
+
+// Returns the percentage of fund 0's money that each service gets.
+fn percentages(rows: [Row]) -> Text {
+  budget = budget_of(rows)
+  outlets(budget, fund_id(budget, 0))
+    .map(
+      outlet => "{Int(outlet.service)}={(100 * outlet.share).to_fixed(6).without_trailing_zeros()}"
+    )
+    .join(" ")
+}
+
+test "a transfer is followed to what the next fund spends it on" {
+  expect percentages([:spend(0, 0, 60), :pass(0, 1, 40), :spend(1, 1, 75), :spend(1, 2, 25)])
+    == "0=60 1=30 2=10"
+}
+
+test "money that arrives by two routes is added up" {
+  expect percentages([:pass(0, 1, 10), :pass(0, 2, 30), :pass(1, 2, 10), :spend(2, 4, 40)])
+    == "4=100"
+}
+
+test "money that comes back to a fund is spent only once" {
+  // Half leaves fund 0 at once, and a quarter returns: 1/2 + 1/8 + 1/32 + … = 2/3.
+  expect percentages([:spend(0, 0, 50), :pass(0, 1, 50), :spend(1, 1, 25), :pass(1, 0, 25)])
+    == "0=66.666667 1=33.333333"
+}
+
+test "a huge circle of transfers doesn't drown the little that leaves it" {
+  expect percentages([
+    :pass(0, 1, 1_000_000_000),
+    :pass(1, 0, 1_000_000_000),
+    :spend(0, 0, 0.01),
+    :spend(1, 1, 0.03),
+  ]) == "0=25 1=75"
+}
+
+test "money that's never spent has no outlets" {
+  expect percentages([]) == ""
+  expect percentages([:pass(0, 1, 5), :pass(1, 0, 5)]) == ""
+  expect percentages([:spend(0, 0, 0), :pass(0, 1, 0), :spend(1, 1, 9)]) == ""
+}
+
+test "a route has as few transfers as it can" {
+  budget = budget_of([:pass(0, 1, 5), :pass(1, 2, 5), :pass(2, 3, 5), :pass(0, 2, 1)])
+  route = Routes.from(budget, fund_id(budget, 0)).to(fund_id(budget, 3))
+  expect route.map(fund => Int(fund)) == [0, 2, 3]
+}
+
+test "a fund that pays out less than it's passed has a gap" {
+  budget = budget_of([:pass(0, 1, 10), :spend(1, 0, 4), :pass(1, 2, 5), :spend(2, 0, 5)])
+  expect budget.gaps() == [Gap { fund: fund_id(budget, 1), missing: 1 }]
+  expect budget.spent() == 9
+}
+
+// Whatever a fund pays out and didn't get from another fund came from outside, such as from a tax.
+// If a transfer were counted twice or lost, following all of that wouldn't give the budget back.
+test "following all outside money gives each service exactly its budget" (rows: List<Row>) {
+  budget = balanced_budget_of(rows)
+  received = budget.received()
+  var traced = List.filled(service_count, 0.0), budgeted = List.filled(service_count, 0.0)
+  for id: FundId, fund in budget.funds {
+    from_outside = F64(fund.paid_out() - received[id])
+    for outlet in outlets(budget, id) { traced[Int(outlet.service)] += from_outside * outlet.share }
+    for item in fund.spending { budgeted[Int(item.service)] += F64(item.amount) }
+  }
+
+  for service, amount in budgeted { expect (traced[service] - amount).abs() <= amount * 1e-12 }
+}
