@@ -5,7 +5,7 @@ pub type Usd = Decimal(2)
 // An amount from the data. The limit is far above any local budget, and keeps the arithmetic exact.
 pub type Amount = Usd where 0 <= it <= 1_000_000_000_000
 
-type Rate = Decimal(6)
+pub type Rate = Decimal(6)
 
 // Dollars of tax for each $1,000 of value. At 1,000 mills, a tax would take a home's whole value.
 pub type Mills = Rate where 0 <= it <= 1000

@@ -1,0 +1,24 @@
+// Everything that the volunteers entered, once it has been checked.
+import ./budget { Budget }
+import ./money { Amount }
+import ./tax { TracedTax }
+
+pub type AreaId = index of Region.areas
+pub type DistrictId = index of Region.districts
+pub type TaxId = index of Region.taxes
+
+// A place whose homes all pay the same districts.
+pub data Area { name: Text, about: Text = "" }
+
+pub data District { name: Text, areas: List<AreaId>, about: Text = "" }
+
+// A sample home, which gets a receipt in every area.
+pub data Home { name: Text, value: Amount }
+
+pub data Region {
+  budget: Budget,
+  areas: List<Area> = [],
+  districts: List<District> = [],
+  taxes: List<TracedTax> = [],
+  homes: List<Home> = [],
+}

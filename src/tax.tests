@@ -1,0 +1,86 @@
+import ./fixtures {
+  Row, ServiceNumber, balanced_budget_of, fund_id, fund_count, service_count, service_id,
+}
+import ./region { District, Region }
+
+fn plain_tax(budget: Budget) -> Tax {
+  region = Region { budget, districts: [District { name: "City", areas: [] }] }
+  Tax { name: "Levy", district: DistrictId.at(region.districts, 0), fund: fund_id(budget, 0) }
+}
+
+// Returns what each service gets of an amount that's paid into fund 0.
+fn divided(rows: [Row], purposes: List<ServiceNumber>?, amount: Usd) -> List<Usd>? {
+  budget = balanced_budget_of(rows)
+  earmark = purposes.map(numbers => Earmark {
+    purposes: [],
+    services: numbers.map(number => service_id(budget, number)),
+  })
+
+  traced = try trace_tax(budget, Tax { ..plain_tax(budget), earmark })
+  var parts = List.filled(service_count, Usd(0))
+  for at, part in traced.divide(amount) { parts[Int(traced.shares[at].service)] += part }
+  parts
+}
+
+test "a charge is the rate on the value above the exemption, plus the flat amount" {
+  tax = Tax { ..plain_tax(balanced_budget_of([])), mills: 2.5, exemption: 50_000, flat: 12 }
+  expect tax.charge_on(250_000) == 512
+  expect tax.charge_on(each(0, 49_999, 50_000)) == 12
+}
+
+test "a cent that's left over goes to the service that lost the most" {
+  expect divided([:spend(0, 0, 1), :spend(0, 1, 2)], none, 1) == [0.33, 0.67, 0, 0, 0, 0]
+}
+
+test "an earmarked tax passes by what it's not for, in its own fund and in later ones" {
+  rows: List<Row> = [
+    :spend(0, 0, 70),
+    :spend(0, 3, 10),
+    :pass(0, 1, 20),
+    :spend(1, 4, 25),
+    :spend(1, 5, 75),
+  ]
+  expect divided(rows, none, 300) == [210, 0, 0, 30, 15, 45]
+  expect divided(rows, [3, 4], 300) == [0, 0, 0, 200, 100, 0]
+}
+
+test "an earmarked tax that can't reach its purposes isn't sent anywhere else" {
+  expect divided([:spend(0, 0, 70), :spend(1, 3, 10)], [3], 300) is none
+  expect divided([:spend(0, 0, 70), :spend(0, 3, 0)], [3], 300) is none
+}
+
+type SmallAmount = Usd where 1 <= it <= 20
+type SmallRow = (fixtures.FundNumber, fixtures.FundNumber, SmallAmount)
+
+// The model hands a dollar from fund to fund, round after round. Every fund spends something, so
+// almost nothing is left at the end.
+test "each service is within a cent of a simple model" (
+  spending: [(ServiceNumber, SmallAmount); fund_count],
+  transfers: List<SmallRow>,
+  purposes: List<ServiceNumber>?,
+  amount: fixtures.RowAmount,
+) {
+  var rows = List.filled_by(fund_count, n => Row.spend(n, spending[n].0, spending[n].1))
+  for (from, to, passed) in transfers { rows.push(:pass(from, to, passed)) }
+  funds = balanced_budget_of(rows).funds
+
+  var held = List.filled(fund_count, 0.0), spent = List.filled(service_count, 0.0)
+  held[0] = 1
+  while held.sum() > 1e-30 {
+    for at, fund in funds {
+      per_dollar = replace(edit held[at], 0) / F64(fund.paid_out())
+      for transfer in fund.transfers { held[Int(transfer.to)] += per_dollar * F64(transfer.amount) }
+      for item in fund.spending { spent[Int(item.service)] += per_dollar * F64(item.amount) }
+    }
+  }
+
+  for service in 0..service_count {
+    if purposes is some(allowed) and not allowed.has(service) { spent[service] = 0 }
+  }
+
+  parts = divided(rows, purposes, amount)
+  expect (parts is none) == (spent.sum() == 0)
+  for service, part in parts else [] {
+    expect (F64(part) - F64(amount) * spent[service] / spent.sum()).abs() < 0.01
+  }
+}
