@@ -1,6 +1,8 @@
-// Small budgets for tests, whose funds and services go by number.
+// Small budgets and regions for tests, in which everything goes by number.
 import ./budget { Budget, Fund, FundId, Service, ServiceId, Spending, Transfer }
-import ./money { Amount, Usd }
+import ./money { Amount, Mills, Usd }
+import ./region { Area, AreaId, District, DistrictId, Region }
+import ./tax { Earmark, Tax }
 
 pub const fund_count = 5
 pub const service_count = 6
@@ -53,4 +55,42 @@ pub fn balanced_budget_of(rows: [Row]) -> Budget {
   }
 
   budget
+}
+
+pub type AreaNumber = Int where 0 <= it < 3
+
+// A district with one tax.
+pub data Levy {
+  areas: List<AreaNumber>,
+  fund: FundNumber,
+  mills: Mills = 0,
+  flat: RowAmount = 0,
+  purposes: List<ServiceNumber>? = none,
+}
+
+pub fn area_id(region: Region, number: AreaNumber) -> AreaId { AreaId.at(region.areas, number) }
+
+// A tax that can't be traced is left out, since the program refuses it.
+pub fn region_of(rows: [Row], levies: [Levy]) -> Region {
+  budget = balanced_budget_of(rows)
+  var region = Region { budget, areas: List.filled_by(3, n => Area { name: "Area {n}" }) }
+  for at, levy in levies {
+    areas = levy.areas.map(number => area_id(region, number))
+    region.districts.push(District { name: "District {at}", areas })
+    levied = Tax {
+      name: "Tax {at}",
+      district: DistrictId.at(region.districts, at),
+      fund: fund_id(budget, levy.fund),
+      mills: levy.mills,
+      flat: levy.flat,
+      earmark: levy.purposes.map(numbers => Earmark {
+        purposes: [],
+        services: numbers.map(number => service_id(budget, number)),
+      }),
+    }
+
+    if tax.trace_tax(budget, levied) is some(traced) { region.taxes.push(traced) }
+  }
+
+  region
 }
