@@ -1,0 +1,83 @@
+// A bill's payments, arranged as the lines that a resident reads.
+import ./bill { Bill, Payment }
+import ./budget { Budget, ServiceId }
+import ./folding { Label, Threshold }
+import ./money { Usd }
+
+pub data Line { label: Label, payments: List<Payment> }
+
+pub fn Line.amount(self) -> Usd { @payments.sum(payment => payment.amount) }
+
+pub type Receipt { pub readonly bill: Bill, pub readonly lines: List<Line> }
+  // The lines add up to the bill.
+  claim @lines.sum(line => amount_of(line)) == @bill.charges.sum(charge => charge.amount)
+
+  // Folding neither invents a payment nor hides one.
+  claim every line in @lines {
+    every payment in line.payments { @bill.payments.has(payment) }
+  }
+  claim every payment in @bill.payments {
+    any line in @lines { line.payments.has(payment) }
+  }
+
+spec fn amount_of(line: Line) -> Usd { line.payments.sum(payment => payment.amount) }
+
+// The largest line comes first, and "everything else" comes last.
+pub fn receipt_for(budget: Budget, bill: Bill, threshold: Threshold) -> Receipt {
+  claim result.bill == bill
+
+  var amounts = Map<ServiceId, Usd>()
+  for payment in bill.payments { amounts.get_or_insert(payment.service, 0) += payment.amount }
+  labels = folding.labels(budget, amounts, threshold)
+
+  var lines = lines_of(bill.payments, labels)
+  spec unsorted = lines
+  lines.sort_by(line => (line.label is :everything_else, -line.amount()))
+  proof permutation_sum(unsorted, lines, line => amount_of(line).units)
+  Receipt { bill, lines }
+}
+
+fn lines_of(payments: [Payment], labels: Map<ServiceId, Label>) -> List<Line> {
+  claim result.sum(line => amount_of(line)) == payments.sum(payment => payment.amount)
+  claim every line in result {
+    every payment in line.payments { payments.has(payment) }
+  }
+
+  claim every payment in payments {
+    any line in result { line.payments.has(payment) }
+  }
+
+  var lines = List<Line>()
+  for done, payment in payments {
+    invariant lines.sum(line => amount_of(line)) == payments[..done].sum(each => each.amount)
+    invariant every line in lines {
+      every each in line.payments { payments.has(each) }
+    }
+
+    invariant every each in payments[..done] {
+      any line in lines { line.payments.has(each) }
+    }
+
+    label = labels.get(payment.service) else panic("every service that's paid has a label")
+    if lines.find_where(line => line.label == label) is some(at) {
+      lines[at].payments.push(payment)
+    } else {
+      lines.push(Line { label, payments: [payment] })
+    }
+  }
+
+  lines
+}
+
+pub fn Receipt.title_of(self, budget: Budget, line: Line) -> Text {
+  match line.label {
+    :service(service) => budget.services[service].name
+    :everything_else => "Everything else"
+    :rest_of(group) => {
+      has_own_line = @lines.any(
+        other => other.label is :service(service) and budget.services[service].group == group
+      )
+      if has_own_line { "{group}: smaller items" } else { group }
+    }
+  }
+}
