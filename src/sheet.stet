@@ -1,0 +1,128 @@
+// Reads the CSV files that volunteers fill in, and says where they've gone wrong.
+import csv
+import unicode
+import ./money { Amount, Mills }
+
+// Each file of the data folder, with the columns that it must have and those that it may have.
+pub table Sheet | required: Str                     | optional: Str {
+  services      | "service group"                   | "about"
+  funds         | "fund"                            | "about"
+  spending      | "fund service amount"             | ""
+  transfers     | "from to amount"                  | ""
+  areas         | "area"                            | "about"
+  districts     | "district covers"                 | "about"
+  taxes         | "district tax mills fund earmark" | "exemption flat about"
+  homes         | "home value"                      | ""
+}
+
+pub fn Sheet.file(self) -> Text { "{@name}.csv" }
+
+// Every file may have a column of notes, which are for the volunteers and aren't published.
+fn Sheet.columns(self) -> List<Text> {
+  "{@required} {@optional} notes".words().map(word => Text(word))
+}
+
+// A mistake in the data. Its line is none if it's about a whole file.
+pub data Problem { sheet: Sheet, line: Int?, message: Text }
+
+pub fn Problem.describe(self) -> Text {
+  place = if @line is some(line) { "{@sheet.file()}:{line}" } else { @sheet.file() }
+  "{place}: {@message}"
+}
+
+pub type Row { sheet: Sheet, line: Int, cells: Map<Text, Text> }
+
+// Returns the rows under the header, without the blank ones.
+pub fn rows_of(sheet: Sheet, text: Str) -> List<Row> {
+  {
+    var reader = csv.named_reader(text, ','), rows = List<Row>()
+    reader.rename_columns(name => unicode.trim(name).lower_ascii())
+    check_columns(sheet, reader.names)
+    while reader.next() {
+      var row = Row { sheet, line: reader.line, cells: Map() }
+      for at, cell in reader.row {
+        if unicode.trim(cell).is_empty() { continue }
+        if reader.names[at].is_empty() { fail row.problem("\"{cell}\" is under no heading") }
+        row.cells[reader.names[at]] = unicode.trim(cell)
+      }
+
+      if not row.cells.is_empty() { rows.push(row) }
+    }
+
+    rows
+  } catch csv.ParseError(e) {
+    fail Problem { sheet, line: e.line, message: "{e.kind.message()}" }
+  }
+}
+
+// An unknown column is refused, since a misspelled "exemption" would otherwise change every bill.
+fn check_columns(sheet: Sheet, names: [Text]) {
+  known = sheet.columns()
+  if names.first_where(name => not name.is_empty() and not known.has(name)) is some(name) {
+    message = "there's an unknown column \"{name}\". The columns are {known.join(", ")}"
+    fail Problem { sheet, line: none, message }
+  }
+
+  for column in sheet.required.words() {
+    if not names.has(column) {
+      fail Problem { sheet, line: none, message: "the column \"{column}\" is missing" }
+    }
+  }
+}
+
+pub fn Row.problem(self, message: Str) -> Problem {
+  Problem { sheet: @sheet, line: @line, message }
+}
+
+pub fn Row.has(self, column: Str) -> Bool { @cells.has(column) }
+
+pub fn Row.text_or_blank(self, column: Str) -> Text { @cells.get(column) else "" }
+
+pub fn Row.required(self, column: Str) -> Text {
+  @cells.get(column) else fail @problem("\"{column}\" is blank")
+}
+
+// Reads a cell of names with semicolons between them.
+pub fn Row.names(self, column: Str) -> List<Text> {
+  names = @required(column).split(';').map(name => Text(unicode.trim(name)))
+  if names.has("") {
+    fail @problem("\"{column}\" has a semicolon with no name beside it")
+  }
+
+  names
+}
+
+pub fn Row.amount(self, column: Str) -> Amount {
+  text = @required(column)
+  money.parse_amount(text)
+    else fail @problem("{column} \"{text}\" isn't dollars and cents from 0 to a trillion")
+}
+
+pub fn Row.mills(self, column: Str) -> Mills {
+  text = @required(column)
+  money.parse_mills(text)
+    else fail @problem("{column} \"{text}\" isn't a number from 0 to 1000, with up to 6 decimals")
+}
+
+// The names that one file defines, which others refer to. Capitals and spacing don't matter.
+pub type Names { sheet: Sheet, positions: Map<Text, Int> }
+
+pub fn key_of(name: Str) -> Text { unicode.name_key(name.words().list().join(" ")) }
+
+pub fn Names.new(sheet: Sheet) -> Names { Names { sheet, positions: Map() } }
+
+// Gives the name in a row's column the next position, and returns that name.
+pub fn Names.define(edit self, row: Row, column: Str) -> Text {
+  name = row.required(column)
+  if @find(name) is not none { fail row.problem("\"{name}\" is listed twice") }
+  next = @positions.size
+  @positions[key_of(name)] = next
+  name
+}
+
+pub fn Names.find(self, name: Str) -> Int? { @positions.get(key_of(name)) }
+
+// Returns the position of a name that a row refers to.
+pub fn Names.look_up(self, row: Row, name: Str) -> Int {
+  @find(name) else fail row.problem("\"{name}\" isn't in {@sheet.file()}")
+}
