@@ -2,6 +2,7 @@
 import ./budget { Budget, Fund, FundId, Service, ServiceId, Spending, Transfer }
 import ./money { Amount, Mills, Usd }
 import ./region { Area, AreaId, District, DistrictId, Region }
+import ./sheet { Sheet }
 import ./tax { Earmark, Tax }
 
 pub const fund_count = 5
@@ -93,4 +94,16 @@ pub fn region_of(rows: [Row], levies: [Levy]) -> Region {
   }
 
   region
+}
+
+// The files of a small county that's valid. Its Town pays the city as well as the county.
+pub table small_county(file: Sheet) -> Str {
+  :services  => "service,group\nPolice,Safety\nFire,Safety\nBooks,Culture\n"
+  :funds     => "fund\nGeneral\nLibrary\n"
+  :spending  => "fund,service,amount\nGeneral,Police,60\nGeneral,Fire,20\nLibrary,Books,50\n"
+  :transfers => "from,to,amount\nGeneral,Library,20\n"
+  :areas     => "area\nTown\nFarms\n"
+  :districts => "district,covers\nCounty,*\nCity,Town\n"
+  :taxes     => "district,tax,mills,fund,earmark\nCounty,Levy,5,General,\nCity,Guard,2,General,Safety\n"
+  :homes     => "home,value\nHouse,200000\n"
 }

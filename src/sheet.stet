@@ -3,7 +3,8 @@ import csv
 import unicode
 import ./money { Amount, Mills }
 
-// Each file of the data folder, with the columns that it must have and those that it may have.
+// Each file of the data folder, with the columns that it must have and those that it may have. A
+// file only refers to names from those above it.
 pub table Sheet | required: Str                     | optional: Str {
   services      | "service group"                   | "about"
   funds         | "fund"                            | "about"
@@ -24,6 +25,8 @@ fn Sheet.columns(self) -> List<Text> {
 
 // A mistake in the data. Its line is none if it's about a whole file.
 pub data Problem { sheet: Sheet, line: Int?, message: Text }
+
+pub fn Sheet.problem(self, message: Str) -> Problem { Problem { sheet: self, line: none, message } }
 
 pub fn Problem.describe(self) -> Text {
   place = if @line is some(line) { "{@sheet.file()}:{line}" } else { @sheet.file() }
@@ -59,14 +62,11 @@ pub fn rows_of(sheet: Sheet, text: Str) -> List<Row> {
 fn check_columns(sheet: Sheet, names: [Text]) {
   known = sheet.columns()
   if names.first_where(name => not name.is_empty() and not known.has(name)) is some(name) {
-    message = "there's an unknown column \"{name}\". The columns are {known.join(", ")}"
-    fail Problem { sheet, line: none, message }
+    fail sheet.problem("there's an unknown column \"{name}\". The columns are {known.join(", ")}")
   }
 
   for column in sheet.required.words() {
-    if not names.has(column) {
-      fail Problem { sheet, line: none, message: "the column \"{column}\" is missing" }
-    }
+    if not names.has(column) { fail sheet.problem("the column \"{column}\" is missing") }
   }
 }
 

@@ -1,0 +1,214 @@
+// Turns the volunteers' files into a Region, or says what's wrong with them.
+import ./budget { Budget, Fund, FundId, Service, ServiceId, Spending, Transfer }
+import ./money { Usd, dollars }
+import ./region { Area, AreaId, District, DistrictId, Home, Region }
+import ./sheet { Names, Problem, Row, Sheet }
+import ./tax { Earmark, Tax }
+
+// The mistakes in the first file that has any. Later files refer to its names, so their errors
+// would mostly be echoes.
+pub data Invalid { problems: List<Problem> }
+
+type Loader {
+  region: Region = Region { budget: Budget {} },
+  service_names: Names = Names.new(:services),
+  fund_names: Names = Names.new(:funds),
+  area_names: Names = Names.new(:areas),
+  district_names: Names = Names.new(:districts),
+  home_names: Names = Names.new(:homes),
+  groups: Map<Text, Text> = Map(),
+  pairs: Set<(Sheet, Text, Text)> = Set(),
+}
+
+pub fn load<E>(text_of: fn(Sheet) -> Text fails E) -> Region {
+  var loader = Loader {}
+  for file in Sheet.all { loader.add_sheet(file, text_of(file)) }
+  take loader.region
+}
+
+fn Loader.add_sheet(edit self, file: Sheet, text: Str) {
+  rows = sheet.rows_of(file, text) catch problem { fail Invalid { problems: [problem] } }
+
+  var problems = List<Problem>()
+  for row in rows {
+    @add_row(file, row) catch problem { problems.push(problem) }
+  }
+
+  if rows.is_empty() and file != :transfers { problems.push(file.problem("it has no rows")) }
+  if problems.is_empty() {
+    problems = @problems_after(file).map(message => file.problem(message))
+  }
+
+  if not problems.is_empty() { fail Invalid { problems } }
+}
+
+fn Loader.add_row(edit self, file: Sheet, row: Row) {
+  about = row.text_or_blank("about")
+  match file {
+    :services => {
+      name = @service_names.define(row, "service")
+      @region.budget.services.push(Service {
+        name,
+        group: @group_named(row.required("group")),
+        about,
+      })
+    }
+    :funds => @region.budget.funds.push(Fund { name: @fund_names.define(row, "fund"), about })
+    :spending => @add_spending(row)
+    :transfers => @add_transfer(row)
+    :areas => @region.areas.push(Area { name: @area_names.define(row, "area"), about })
+    :districts => {
+      name = @district_names.define(row, "district")
+      @region.districts.push(District { name, areas: @covered_areas(row), about })
+    }
+    :taxes => @add_tax(row)
+    :homes => {
+      name = @home_names.define(row, "home")
+      @region.homes.push(Home { name, value: row.amount("value") })
+    }
+  }
+}
+
+// A group is spelled as it first was.
+fn Loader.group_named(edit self, name: Str) -> Text {
+  @groups.get_or_insert(sheet.key_of(name), name)
+}
+
+fn Loader.fund_in(self, row: Row, column: Str) -> FundId {
+  FundId.at(@region.budget.funds, @fund_names.look_up(row, row.required(column)))
+}
+
+// Refuses a row that repeats two names of an earlier one. A transfer is printed in the budgets of
+// both its funds, so it's easily entered twice.
+fn Loader.note_pair(edit self, file: Sheet, row: Row, first: Str, second: Str) {
+  (one, other) = (row.required(first), row.required(second))
+  if not @pairs.add((file, sheet.key_of(one), sheet.key_of(other))) {
+    fail row.problem("an earlier row also has {first} \"{one}\" and {second} \"{other}\"")
+  }
+}
+
+fn Loader.add_spending(edit self, row: Row) {
+  fund = @fund_in(row, "fund")
+  position = @service_names.look_up(row, row.required("service"))
+  service = ServiceId.at(@region.budget.services, position)
+  @note_pair(:spending, row, "fund", "service")
+  @region.budget.funds[fund].spending.push(Spending { service, amount: row.amount("amount") })
+}
+
+fn Loader.add_transfer(edit self, row: Row) {
+  (from, to) = (@fund_in(row, "from"), @fund_in(row, "to"))
+  if from == to { fail row.problem("a fund can't pass money to itself") }
+  @note_pair(:transfers, row, "from", "to")
+  @region.budget.funds[from].transfers.push(Transfer { to, amount: row.amount("amount") })
+}
+
+fn Loader.covered_areas(self, row: Row) -> List<AreaId> {
+  positions = if row.required("covers") == "*" {
+    List.filled_by(@region.areas.size, at => at)
+  } else {
+    row.names("covers").map(name => @area_names.look_up(row, name))
+  }
+
+  Set.of(positions).map(at => AreaId.at(@region.areas, at))
+}
+
+fn Loader.add_tax(edit self, row: Row) {
+  district = @district_names.look_up(row, row.required("district"))
+  @note_pair(:taxes, row, "district", "tax")
+  if not row.has("mills") and not row.has("flat") {
+    fail row.problem("a tax needs a rate in \"mills\", or an amount in \"flat\"")
+  }
+
+  levied = Tax {
+    name: row.required("tax"),
+    district: DistrictId.at(@region.districts, district),
+    fund: @fund_in(row, "fund"),
+    mills: if row.has("mills") { row.mills("mills") } else { 0 },
+    exemption: if row.has("exemption") { row.amount("exemption") } else { 0 },
+    flat: if row.has("flat") { row.amount("flat") } else { 0 },
+    earmark: if row.has("earmark") { @earmark_in(row) } else { none },
+    about: row.text_or_blank("about"),
+  }
+
+  traced = tax.trace_tax(@region.budget, levied) else {
+    what = if levied.earmark is none { "any service" } else { "what this tax is earmarked for" }
+    fail row.problem("nothing in \"{row.required("fund")}\" ends up being spent on {what}")
+  }
+
+  @region.taxes.push(traced)
+}
+
+// A purpose is a service, or else a whole group. If a name is both, the service is the narrower.
+fn Loader.earmark_in(self, row: Row) -> Earmark {
+  purposes = row.names("earmark")
+  var services = List<ServiceId>()
+  for purpose in purposes {
+    if @service_names.find(purpose) is some(at) {
+      services.push(ServiceId.at(@region.budget.services, at))
+      continue
+    }
+
+    group = @groups.get(sheet.key_of(purpose))
+      else fail row.problem("\"{purpose}\" isn't a service or a group in services.csv")
+    for id: ServiceId, service in @region.budget.services {
+      if service.group == group { services.push(id) }
+    }
+  }
+
+  Earmark { purposes, services }
+}
+
+// Returns the mistakes that only show once all of a file has been read.
+fn Loader.problems_after(self, file: Sheet) -> List<Text> {
+  match file {
+    :services | :funds | :areas => []
+    :spending => excess(@region.budget.funds.flat_map(fund => fund.spending.map(s => s.amount)))
+    :transfers => {
+      too_much = excess(@region.budget.funds.flat_map(fund => fund.transfers.map(t => t.amount)))
+      if too_much.is_empty() { gaps_in(@region.budget) } else { too_much }
+    }
+    :districts => uncovered_areas(@region)
+    :taxes => districts_without_taxes(@region)
+    :homes => @region.homes
+      .filter(home => is_too_much(@region.taxes.map(traced => traced.tax.charge_on(home.value))))
+      .map(home => "the taxes on \"{home.name}\" add up to more than {dollars(max_total)}")
+  }
+}
+
+// Keeping each total under this lets later code add amounts up without overflow.
+const max_total: Usd = 1_000_000_000_000_000
+
+fn is_too_much(amounts: [Usd]) -> Bool {
+  amounts.sum(amount => i128(amount.units)) > max_total.units
+}
+
+fn excess(amounts: [Usd]) -> List<Text> {
+  if is_too_much(amounts) { ["the amounts add up to more than {dollars(max_total)}"] } else { [] }
+}
+
+fn gaps_in(budget: Budget) -> List<Text> {
+  budget.gaps().map(
+    gap => "\"{budget.funds[gap.fund].name}\" is passed {dollars(gap.missing)} more than it pays out. "
+      + "If it saves that, add it to spending.csv as a service such as \"Reserves\""
+  )
+}
+
+fn uncovered_areas(region: Region) -> List<Text> {
+  covered = Set.of(region.districts.flat_map(district => district.areas))
+  var messages = List<Text>()
+  for id: AreaId, area in region.areas {
+    if not covered.has(id) { messages.push("no district covers \"{area.name}\"") }
+  }
+
+  messages
+}
+
+fn districts_without_taxes(region: Region) -> List<Text> {
+  taxing = Set.of(region.taxes.map(traced => traced.tax.district))
+  var messages = List<Text>()
+  for id: DistrictId, district in region.districts {
+    if not taxing.has(id) { messages.push("\"{district.name}\" has no tax") }
+  }
+
+  messages
+}

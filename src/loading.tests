@@ -1,0 +1,133 @@
+import tasks
+import ./fixtures { small_county }
+
+// Loads the small county with rows added to some of its files.
+fn load_with(additions: [(Sheet, Text)]) -> Region {
+  load(
+    file => small_county(file)
+      + additions.filter(added => added.0 == file).map(added => added.1).join("")
+  )
+}
+
+fn problems_with(file: Sheet, rows: Str) -> Text {
+  _ = load_with([(file, rows)]) catch e { return e.problems.map(p => p.describe()).join("\n") }
+  "no problem"
+}
+
+fn earmarked_services(additions: [(Sheet, Text)]) -> List<Int> {
+  region = load_with(additions)
+  region.taxes[region.taxes.size - 1].shares.map(share => Int(share.service))
+}
+
+test "a district covers every area, or those that it names" {
+  region = load_with([(:districts, "Port,farms; Farms\n"), (:taxes, "Port,Levy,0,General,\n")])
+  expect region.districts.map(district => district.areas.map(area => Int(area)))
+    == [[0, 1], [0], [1]]
+}
+
+test "an earmark names services or groups" {
+  expect earmarked_services([]) == [0, 1]
+  expect earmarked_services([(:taxes, "City,New,1,General,fire; CULTURE\n")]) == [1, 2]
+}
+
+test "an earmark that names both a service and a group means the service" {
+  expect earmarked_services([(:services, "Safety,safety\n"), (:spending, "General,Safety,1\n")])
+    == [3]
+}
+
+test "every bad row of a file is reported" {
+  expect problems_with(:spending, "Genral,Fire,1\nLibrary,Fire,1\nLibrary,Maps,1\n") == """
+    spending.csv:5: "Genral" isn't in funds.csv
+    spending.csv:7: "Maps" isn't in services.csv
+    """
+}
+
+test "nothing can be entered twice" {
+  expect problems_with(:transfers, "general,Library,20\n")
+    == `transfers.csv:3: an earlier row also has from "general" and to "Library"`
+  expect problems_with(:spending, "General,Fire,20\n").contains("an earlier row")
+  expect problems_with(:taxes, "County,Levy,5,General,\n").contains("an earlier row")
+  expect problems_with(:districts, "City,Farms\n") == `districts.csv:4: "City" is listed twice`
+}
+
+test "money that can't be followed is refused" {
+  expect problems_with(:transfers, "Library,Library,1\n")
+    == "transfers.csv:3: a fund can't pass money to itself"
+  expect problems_with(:transfers, "Library,General,100.01\n")
+    .starts_with(`transfers.csv: "General" is passed $0.01 more than it pays out.`)
+  expect load_with([(:funds, "Idle\n"), (:taxes, "City,New,1,Idle,\n")]) fails Invalid {
+    problems: [Problem { sheet: :taxes, line: 4, .. }],
+  }
+}
+
+test "an earmark that can't be kept is refused" {
+  expect problems_with(:taxes, "City,New,1,Library,Fire\n")
+    == `taxes.csv:4: nothing in "Library" ends up being spent on what this tax is earmarked for`
+  expect problems_with(:taxes, "City,New,1,General,Fire;Parks\n")
+    == `taxes.csv:4: "Parks" isn't a service or a group in services.csv`
+}
+
+test "what would leave a tax off a receipt is refused" {
+  expect problems_with(:districts, "Port,Twon\n") == `districts.csv:4: "Twon" isn't in areas.csv`
+  expect problems_with(:districts, "Port,Town\n") == `taxes.csv: "Port" has no tax`
+  expect problems_with(:taxes, "City,New,,General,\n").contains("a tax needs a rate")
+  expect load(file => if file == :districts {
+    "district,covers\nCity,Town\n"
+  } else {
+    small_county(file)
+  }) fails Invalid { problems: [Problem { message: `no district covers "Farms"`, .. }] }
+}
+
+test "only transfers.csv may have no rows" {
+  empty = each(Sheet.all)
+  _ = load(file => if file == empty {
+    small_county(file).lines()[0]
+  } else {
+    small_county(file)
+  }) catch e {
+    expect e.problems == [empty.problem("it has no rows")] and empty != :transfers
+    return
+  }
+
+  expect empty == :transfers
+}
+
+test "totals too large to work with are refused" {
+  funds = List.filled_by(1001, n => "F{n}\n").join("")
+  spending = List.filled_by(1001, n => "F{n},Fire,1000000000000\n").join("")
+  transfers = List.filled_by(1001, n => "F{n},Library,1000000000000\n").join("")
+  expect load_with([(:funds, funds), (:spending, spending)]) fails Invalid {
+    problems: [Problem { sheet: :spending, line: none, .. }],
+  }
+
+  expect load_with([(:funds, funds), (:transfers, transfers)]) fails Invalid {
+    problems: [
+      Problem { message: "the amounts add up to more than $1,000,000,000,000,000.00", .. },
+    ],
+  }
+
+  taxes = List.filled_by(1001, n => "City,T{n},1000,General,\n").join("")
+  expect load_with([(:taxes, taxes), (:homes, "Palace,1000000000000\n")]) fails Invalid {
+    problems: [Problem { sheet: :homes, line: none, .. }],
+  }
+}
+
+test "a damaged file is loaded or refused, with no crash or hang" (
+  damaged: Sheet,
+  position: u8,
+  new_byte: Ascii?,
+) {
+  var bytes = copy small_county(damaged).bytes
+  at = Int(position) % bytes.size
+  if new_byte is some(byte) { bytes[at] = byte } else { bytes.truncate(at) }
+  text = bytes.into_text() else panic("it's ASCII")
+  _ = tasks.isolated(limits: tasks.Limits { cpu: :total(1s) }, () => {
+    load(file => if file == damaged {
+      text
+    } else {
+      small_county(file)
+    }).taxes.size catch Invalid(_) {
+      0
+    }
+  })
+}
