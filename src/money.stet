@@ -55,3 +55,7 @@ pub fn percent(part: Usd, whole: Usd) -> Text {
     tenths => "{tenths / 10}.{tenths % 10}%"
   }
 }
+
+pub fn mills_text(mills: Mills) -> Text {
+  if mills == 1 { "1 mill" } else { "{mills.text().without_trailing_zeros()} mills" }
+}

@@ -6,6 +6,7 @@ import ./tax { TracedTax }
 pub type AreaId = index of Region.areas
 pub type DistrictId = index of Region.districts
 pub type TaxId = index of Region.taxes
+pub type HomeId = index of Region.homes
 
 // A place whose homes all pay the same districts.
 pub data Area { name: Text, about: Text = "" }

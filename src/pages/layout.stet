@@ -1,0 +1,108 @@
+// What all the pages share: their frame, their addresses and a few small parts.
+import markup
+import ../folding { Threshold }
+import ../money { Usd, dollars }
+import ../region { AreaId, HomeId, Region }
+import ../slugs
+
+pub type Site {
+  pub readonly region: read Region,
+  pub readonly title: Str,
+  pub readonly threshold: Threshold,
+  area_slugs: List<Text>,
+  home_slugs: List<Text>,
+}
+
+pub fn Site.new(region: Region, title: Str, threshold: Threshold) -> Site {
+  Site {
+    region,
+    title,
+    threshold,
+    area_slugs: slugs.for_names(region.areas.map(area => area.name)),
+    home_slugs: slugs.for_names(region.homes.map(home => home.name)),
+  }
+}
+
+// Where a page is. Links are relative, so the site works from a disk, or under any address.
+pub type Level = top | receipt
+
+fn Level.href(self, path: Str) -> Href {
+  match self {
+    :top => Href.append_path("./", path)
+    :receipt => Href.append_path("./../../../", path)
+  }
+}
+
+table Level.stylesheet(self) -> Html {
+  :top     => "<link rel='stylesheet' href='./style.css'>"
+  :receipt => "<link rel='stylesheet' href='../../../style.css'>"
+}
+
+// Returns a link from a page at this level to a path in the site.
+pub fn Level.link(self, path: Str, words: Str) -> Html { "<a href='{@href(path)}'>{words}</a>" }
+
+pub fn Site.receipt_folder(self, area: AreaId, home: HomeId) -> Text {
+  "receipts/{@area_slugs[Int(area)]}/{@home_slugs[Int(home)]}"
+}
+
+pub fn Site.receipt_path(self, area: AreaId, home: HomeId) -> Text {
+  "{@receipt_folder(area, home)}/index.html"
+}
+
+pub fn Site.page(self, level: Level, heading: Str, body: Html) -> Html {
+  """
+    <!doctype html>
+    <html lang="en">
+    <head>
+    <meta charset="utf-8">
+    <meta name="viewport" content="width=device-width, initial-scale=1">
+    <title>{heading} – {@title}</title>
+    {level.stylesheet()}
+    </head>
+    <body>
+    <nav>{level.link("index.html", @title)}</nav>
+    <main>
+    <h1>{heading}</h1>
+    {body}
+    </main>
+    <footer>These are sample receipts, worked out from budgets. They aren't tax bills.</footer>
+    </body>
+    </html>
+
+    """
+}
+
+// These two give nothing for a blank text.
+pub fn paragraph(text: Str) -> Html {
+  if text.is_empty() { "" } else { "<p>{text}</p>" }
+}
+
+pub fn aside(text: Str) -> Html {
+  if text.is_empty() { "" } else { "<small>{text}</small>" }
+}
+
+pub fn amount_row(label: Html, amount: Usd) -> Html {
+  "<tr><th scope='row'>{label}</th><td>{dollars(amount)}</td></tr>\n"
+}
+
+// A row with a bar as long as its share of the total.
+pub fn share_row(label: Html, amount: Usd, total: Usd) -> Html {
+  require 0 <= amount <= total
+
+  share: Html = "<small>{money.percent(amount, total)}</small>"
+  width = if total == 0 { 0 } else { amount.units.mul_div(100, total.units, :up) else never }
+  bar: Html = "<span class='bar' style='width:{width}%'></span>"
+  "<tr><th scope='row'>{label}{bar}</th><td>{dollars(amount)}{share}</td></tr>\n"
+}
+
+pub fn amount_table(caption: Str, rows: [Html], total: Usd) -> Html {
+  """
+    <table>
+    <caption>{caption}</caption>
+    <tbody>
+    {rows}</tbody>
+    <tfoot>{amount_row("Total", total)}</tfoot>
+    </table>
+
+    """
+}

@@ -1,0 +1,25 @@
+// Decides which pages there are, and where each one goes.
+import ./bill
+import ./folding { Threshold }
+import ./pages/front
+import ./pages/layout { Site }
+import ./pages/receipt_page { Sample }
+import ./receipt
+import ./region { AreaId, HomeId, Region }
+
+const stylesheet: Str = embed "pages/style.css"
+
+// Passes `add` the path and the contents of each file.
+pub fn generate<E>(region: Region, title: Str, threshold: Threshold, add: fn(Str, Str) fails E) {
+  site = Site.new(region, title, threshold)
+  add("style.css", stylesheet)
+  add("index.html", front.index_page(site).text())
+
+  for area: AreaId, _ in region.areas {
+    for home: HomeId, sample_home in region.homes {
+      owed = bill.bill_for(region, area, sample_home.value)
+      sample = Sample { area, home, receipt: receipt.receipt_for(region.budget, owed, threshold) }
+      add(site.receipt_path(area, home), receipt_page.render(site, sample).text())
+    }
+  }
+}

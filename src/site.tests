@@ -1,0 +1,105 @@
+import ./fixtures { AreaNumber, Levy, Row, region_of, small_county }
+import ./loading
+import ./money { Amount, Usd }
+import ./region { Home }
+
+fn files_of(region: Region, threshold: Threshold = 1) -> Map<Text, Text> {
+  var files = Map<Text, Text>()
+  generate(region, "Receipts", threshold, (path, contents) => {
+    expect not files.has(path)
+    files[path] = contents
+  })
+
+  files
+}
+
+fn county_files(threshold: Threshold = 1) -> Map<Text, Text> {
+  files_of(loading.load(file => small_county(file)), threshold)
+}
+
+fn page_at(files: Map<Text, Text>, path: Str) -> Text { files.get(path) else panic("no {path}") }
+
+// Returns each piece of a text that's between these two marks.
+fn between(text: Str, opening: Str, closing: Str) -> List<Text> {
+  text.split_text(opening).list()[1..].map(piece => Text(piece.cut_text(closing).0))
+}
+
+// Returns the amounts in a page's table as a reader sees them. The last is the total.
+fn amounts_in(page: Str, caption: Str) -> List<Usd> {
+  shown = between(page, "<caption>{caption}</caption>", "</table>")[0]
+  between(shown, "<td>$", "<").map(cell => Usd.read(cell.replace(",", "")) else panic("{cell}"))
+}
+
+test "a receipt shows what the bill buys, and who charges it" {
+  page = page_at(county_files(), "receipts/town/house/index.html")
+  expect page.contains("<h1>House in Town</h1>")
+  expect amounts_in(page, "What it buys") == [900, 300, 200, 1400]
+  expect amounts_in(page, "Who charges it") == [1000, 400, 1400]
+  expect page.contains("5 mills on $200,000")
+}
+
+test "a folded line names what's in it" {
+  page = page_at(county_files(threshold: 25), "receipts/town/house/index.html")
+  expect amounts_in(page, "What it buys") == [900, 500, 1400]
+  expect page.contains("Everything else") and page.contains("Fire, Books")
+}
+
+test "names are shown as text, whatever is in them" {
+  files = files_of(loading.load(file => {
+    var text = Text(small_county(file))
+    for name in ["Town", "House", "Police", "General", "City", "Levy"] {
+      text = text.replace(name, "<script>{name}")
+    }
+
+    text
+  }))
+
+  expect files.all((_, contents) => not contents.contains("<script"))
+  expect page_at(files, "index.html").contains("&lt;script&gt;Town")
+}
+
+fn generated_region(rows: [Row], levies: [Levy], value: Amount) -> Region {
+  Region { ..region_of(rows, levies), homes: [Home { name: "Home", value }] }
+}
+
+test "the amounts on a receipt add up, and it names just the districts that cover it" (
+  rows: List<Row>,
+  levies: List<Levy>,
+  value: Amount,
+  area: AreaNumber,
+  threshold: Threshold,
+) {
+  region = generated_region(rows, levies, value)
+  page = page_at(files_of(region, threshold), "receipts/area-{area}/home/index.html")
+
+  var owed = Usd(0)
+  for at, levy in levies {
+    is_charged = levy.areas.has(area) and region.taxes.any(traced => traced.tax.name == "Tax {at}")
+    expect page.contains("District {at}:") == is_charged
+    if is_charged { owed += levy.flat + money.tax_on(value, levy.mills) }
+  }
+
+  for caption in ["What it buys", "Who charges it"] {
+    var amounts = amounts_in(page, caption)
+    expect amounts.pop() == owed and amounts.sum() == owed
+  }
+}
+
+test "every link leads to a page of the site" (rows: List<Row>, levies: List<Levy>, value: Amount) {
+  files = files_of(generated_region(rows, levies, value))
+  for path, contents in files {
+    for link in between(contents.replace("'", "\""), "href=\"", "\"") {
+      var target = path.split('/').list()
+      _ = target.pop()
+      for step in link.split('/') {
+        if step == ".." {
+          expect target.pop() is not none
+        } else if step != "." {
+          target.push(step)
+        }
+      }
+
+      expect files.has(target.join("/"))
+    }
+  }
+}
