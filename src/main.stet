@@ -1,20 +1,35 @@
 // The command line, and the only code that reads the data folder.
 import cli
+import error
 import io
 import printf
 import ./bill
+import ./folding { Threshold }
 import ./loading { Invalid }
 import ./money { dollars }
+import ./publish { Occupied }
 import ./region { AreaId, Region }
 import ./sheet { Sheet }
+import ./site
 
 // Builds static pages that show where a household's local taxes end up.
 data Options { command: Command }
 
 type Command =
-  | check(data: cli.File)  // check the figures, and print each sample bill
+  | check(data: cli.File)                         // check the figures, and print each sample bill
+  | build(data: cli.File, site: cli.File, Build)  // write the site, in place of the last one
+
+data Build {
+  title: Title = "Local Tax Receipts",  // the name at the top of each page
+  fold_below: Threshold = 1,            // fold items under this share of a bill into groups
+}
+
+type Title = Text where not it.is_blank(), "can't be blank"
 
 Options is cli.Cli { command as "COMMAND" }
+Build is cli.Cli { fold_below as "--fold-below PERCENT" }
+
+data NotSaved { reason: Text }
 
 fn read_sheet(folder: Path, file: Sheet) -> Text {
   io.read_text("{folder}/{file.file()}") catch io.Error { reason: :not_utf8, .. } {
@@ -34,9 +49,28 @@ fn print_bills(region: Region) {
   }
 }
 
+fn build(region: Region, folder: Path, options: Build) {
+  file_count = publish.replace_site(
+    folder,
+    add => site.generate(region, options.title, options.fold_below, add),
+  ) catch failure {
+    fail NotSaved {
+      reason: match failure {
+        Occupied(occupied) => "its folder has \"{occupied.file}\", which this program didn't write"
+        io.Error(e) => e.unquoted()
+        error.Error(e) => e.operator_message()
+      },
+    }
+  }
+
+  receipt_count = region.areas.size * region.homes.size
+  Console.print("Wrote {receipt_count.with_noun("receipt", "receipts")}, in {file_count} files.")
+}
+
 fn run(command: Command) {
   match command {
     :check(data) => print_bills(read_region(data.path()))
+    :build(data, folder, options) => build(read_region(data.path()), folder.path(), options)
   }
 }
 
@@ -51,6 +85,7 @@ fn main() -> u8 {
     return match failure {
       Invalid(invalid) => report(1, invalid.problems.map(problem => problem.describe()))
       io.Error(e) => report(2, ["tax-receipts: {e.unquoted()}"])
+      NotSaved(e) => report(3, ["tax-receipts: can't save the site: {e.reason}"])
     }
   }
 

@@ -1,5 +1,8 @@
 // These tests run the real main on a simulated machine.
-import server/scenarios { CommandResult, remove_file, run_command, write_file }
+import server/scenarios {
+  CommandResult, check_all_or_nothing, check_concurrent, read_file, remove_file, run_command,
+  write_file,
+}
 import ./fixtures { small_county }
 
 // Runs a test's commands on a machine that has the small county in the folder "data".
@@ -43,5 +46,55 @@ test "a missing file or a wrong command exits with 2" with scenarios {
 
     expect run_command("check").exit_code == 2
     expect run_command("--help").stdout.contains("usage")
+  })
+}
+
+fn town_receipt() -> Text { read_file("site/receipts/town/house/index.html") else "" }
+
+test "build writes the site, with the title and the folding that are asked for" with scenarios {
+  with_tool(() => {
+    expect run_command("build data site").stdout.starts_with("Wrote 2 receipts, in ")
+    expect town_receipt().contains("Local Tax Receipts")
+    expect not town_receipt().contains("Everything else")
+
+    expect run_command("build data site --title Alder --fold-below 25").exit_code == 0
+    expect town_receipt().contains("Alder") and town_receipt().contains("Everything else")
+    expect run_command("build data site --fold-below 101").exit_code == 2
+  })
+}
+
+test "a mistake in the data leaves the published site as it was" with scenarios {
+  with_tool(() => {
+    expect run_command("build data site").exit_code == 0
+    published = town_receipt()
+    write_file("data/homes.csv", "home,value\nHouse,1\nHut,\n")
+    expect run_command("build data site").exit_code == 1
+    expect town_receipt() == published
+  })
+}
+
+test "the data can't be overwritten by the site" with scenarios {
+  with_tool(() => {
+    expect run_command("build data data") == CommandResult {
+      exit_code: 3,
+      stderr: "tax-receipts: can't save the site: "
+        + "its folder has \"areas.csv\", which this program didn't write\n",
+    }
+
+    expect run_command("check data").exit_code == 0
+  })
+}
+
+test "whatever fails, the site is the old one or the new one" with scenarios {
+  with_tool(() => {
+    expect run_command("build data site --title Old").exit_code == 0
+    check_all_or_nothing("build data site --title New")
+  })
+}
+
+test "two builds at once don't mix their pages" with scenarios {
+  with_tool(() => {
+    expect run_command("build data site --title Old").exit_code == 0
+    check_concurrent("build data site --title One", "build data site --title Two", busy: ["busy"])
   })
 }
