@@ -1,7 +1,7 @@
 // Everything that the volunteers entered, once it has been checked.
 import ./budget { Budget }
 import ./money { Amount }
-import ./tax { TracedTax }
+import ./tax { Tax, TracedTax }
 
 pub type AreaId = index of Region.areas
 pub type DistrictId = index of Region.districts
@@ -22,4 +22,9 @@ pub data Region {
   districts: List<District> = [],
   taxes: List<TracedTax> = [],
   homes: List<Home> = [],
+}
+
+// Several districts may each have a tax of the same name.
+pub fn Region.full_name(self, levied: Tax) -> Text {
+  "{@districts[levied.district].name}: {levied.name}"
 }

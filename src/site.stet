@@ -1,11 +1,14 @@
 // Decides which pages there are, and where each one goes.
 import ./bill
+import ./budget { FundId }
 import ./folding { Threshold }
 import ./pages/front
+import ./pages/fund_page
 import ./pages/layout { Site }
 import ./pages/receipt_page { Sample }
+import ./pages/tax_page
 import ./receipt
-import ./region { AreaId, HomeId, Region }
+import ./region { AreaId, HomeId, Region, TaxId }
 
 const stylesheet: Str = embed "pages/style.css"
 
@@ -14,6 +17,10 @@ pub fn generate<E>(region: Region, title: Str, threshold: Threshold, add: fn(Str
   site = Site.new(region, title, threshold)
   add("style.css", stylesheet)
   add("index.html", front.index_page(site).text())
+  for id: TaxId, _ in region.taxes { add(site.tax_path(id), tax_page.render(site, id).text()) }
+  for id: FundId, _ in region.budget.funds {
+    add(site.fund_path(id), fund_page.render(site, id).text())
+  }
 
   for area: AreaId, _ in region.areas {
     for home: HomeId, sample_home in region.homes {

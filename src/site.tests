@@ -44,6 +44,30 @@ test "a folded line names what's in it" {
   expect page.contains("Everything else") and page.contains("Fire, Books")
 }
 
+test "a tax's page says who pays it, and where each $100 goes" {
+  files = county_files()
+  levy = page_at(files, "taxes/county-levy.html")
+  expect amounts_in(levy, "Where each $100 ends up") == [60, 20, 20, 100]
+  expect levy.contains("Town · Farms") and not levy.contains("earmarked")
+
+  guard = page_at(files, "taxes/city-guard.html")
+  expect amounts_in(guard, "Where each $100 ends up") == [75, 25, 100]
+  expect guard.contains("earmarked for: Safety") and not guard.contains("Farms")
+  expect guard.contains("also pays for other things")
+}
+
+test "a fund's page keeps what it spends apart from what it passes on" {
+  files = county_files()
+  general = page_at(files, "funds/general.html")
+  expect amounts_in(general, "What it spends") == [60, 20, 80]
+  expect amounts_in(general, "What it passes to other funds") == [20, 20]
+  expect general.contains("County: Levy")
+
+  library = page_at(files, "funds/library.html")
+  expect amounts_in(library, "What it gets from other funds") == [20, 20]
+  expect not library.contains("What it passes")
+}
+
 test "names are shown as text, whatever is in them" {
   files = files_of(loading.load(file => {
     var text = Text(small_county(file))

@@ -1,8 +1,9 @@
 // What all the pages share: their frame, their addresses and a few small parts.
 import markup
+import ../budget { FundId }
 import ../folding { Threshold }
 import ../money { Usd, dollars }
-import ../region { AreaId, HomeId, Region }
+import ../region { AreaId, HomeId, Region, TaxId }
 import ../slugs
 
 pub type Site {
@@ -11,6 +12,8 @@ pub type Site {
   pub readonly threshold: Threshold,
   area_slugs: List<Text>,
   home_slugs: List<Text>,
+  tax_slugs: List<Text>,
+  fund_slugs: List<Text>,
 }
 
 pub fn Site.new(region: Region, title: Str, threshold: Threshold) -> Site {
@@ -20,21 +23,25 @@ pub fn Site.new(region: Region, title: Str, threshold: Threshold) -> Site {
     threshold,
     area_slugs: slugs.for_names(region.areas.map(area => area.name)),
     home_slugs: slugs.for_names(region.homes.map(home => home.name)),
+    tax_slugs: slugs.for_names(region.taxes.map(traced => region.full_name(traced.tax))),
+    fund_slugs: slugs.for_names(region.budget.funds.map(fund => fund.name)),
   }
 }
 
 // Where a page is. Links are relative, so the site works from a disk, or under any address.
-pub type Level = top | receipt
+pub type Level = top | topic | receipt
 
 fn Level.href(self, path: Str) -> Href {
   match self {
     :top => Href.append_path("./", path)
+    :topic => Href.append_path("./../", path)
     :receipt => Href.append_path("./../../../", path)
   }
 }
 
 table Level.stylesheet(self) -> Html {
   :top     => "<link rel='stylesheet' href='./style.css'>"
+  :topic   => "<link rel='stylesheet' href='../style.css'>"
   :receipt => "<link rel='stylesheet' href='../../../style.css'>"
 }
 
@@ -47,6 +54,18 @@ pub fn Site.receipt_folder(self, area: AreaId, home: HomeId) -> Text {
 
 pub fn Site.receipt_path(self, area: AreaId, home: HomeId) -> Text {
   "{@receipt_folder(area, home)}/index.html"
+}
+
+pub fn Site.tax_path(self, id: TaxId) -> Text { "taxes/{@tax_slugs[Int(id)]}.html" }
+
+pub fn Site.tax_link(self, level: Level, id: TaxId) -> Html {
+  level.link(@tax_path(id), @region.full_name(@region.taxes[id].tax))
+}
+
+pub fn Site.fund_path(self, id: FundId) -> Text { "funds/{@fund_slugs[Int(id)]}.html" }
+
+pub fn Site.fund_link(self, level: Level, id: FundId) -> Html {
+  level.link(@fund_path(id), @region.budget.funds[id].name)
 }
 
 pub fn Site.page(self, level: Level, heading: Str, body: Html) -> Html {

@@ -50,8 +50,7 @@ fn summary_of(names: [Text]) -> Text {
 
 fn charge_row(site: Site, charge: Charge, value: Amount) -> Html {
   levied = site.region.taxes[charge.tax].tax
-  district = site.region.districts[levied.district].name
-  amount_row("{district}: {levied.name}{aside(working(levied, value))}", charge.amount)
+  amount_row("{site.tax_link(:receipt, charge.tax)}{aside(working(levied, value))}", charge.amount)
 }
 
 // Shows how a charge was worked out, so that a resident can repeat it for their own home.
