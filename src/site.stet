@@ -5,6 +5,7 @@ import ./folding { Threshold }
 import ./pages/front
 import ./pages/fund_page
 import ./pages/layout { Site }
+import ./pages/line_page { Trails }
 import ./pages/receipt_page { Sample }
 import ./pages/tax_page
 import ./receipt
@@ -22,11 +23,15 @@ pub fn generate<E>(region: Region, title: Str, threshold: Threshold, add: fn(Str
     add(site.fund_path(id), fund_page.render(site, id).text())
   }
 
+  trails = Trails.new(site)
   for area: AreaId, _ in region.areas {
     for home: HomeId, sample_home in region.homes {
       owed = bill.bill_for(region, area, sample_home.value)
       sample = Sample { area, home, receipt: receipt.receipt_for(region.budget, owed, threshold) }
       add(site.receipt_path(area, home), receipt_page.render(site, sample).text())
+      for at, path in sample.line_paths(site) {
+        add(path, line_page.render(site, trails, sample, sample.receipt.lines[at]).text())
+      }
     }
   }
 }

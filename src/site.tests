@@ -26,8 +26,11 @@ fn between(text: Str, opening: Str, closing: Str) -> List<Text> {
 
 // Returns the amounts in a page's table as a reader sees them. The last is the total.
 fn amounts_in(page: Str, caption: Str) -> List<Usd> {
-  shown = between(page, "<caption>{caption}</caption>", "</table>")[0]
-  between(shown, "<td>$", "<").map(cell => Usd.read(cell.replace(",", "")) else panic("{cell}"))
+  dollars_in(between(page, "<caption>{caption}</caption>", "</table>")[0])
+}
+
+fn dollars_in(rows: Str) -> List<Usd> {
+  between(rows, "<td>$", "<").map(cell => Usd.read(cell.replace(",", "")) else panic("{cell}"))
 }
 
 test "a receipt shows what the bill buys, and who charges it" {
@@ -42,6 +45,25 @@ test "a folded line names what's in it" {
   page = page_at(county_files(threshold: 25), "receipts/town/house/index.html")
   expect amounts_in(page, "What it buys") == [900, 500, 1400]
   expect page.contains("Everything else") and page.contains("Fire, Books")
+}
+
+fn without_tags(html: Str) -> Text { between(html, ">", "<").join("") }
+
+test "a line's page shows each tax that pays for it, and the route that the money takes" {
+  files = county_files()
+  police = page_at(files, "receipts/town/house/line-police.html")
+  expect amounts_in(police, "Taxes that pay for it") == [600, 300, 900]
+  expect police.contains("75.0% of the $400.00") and police.contains("earmarked for: Safety")
+
+  books = page_at(files, "receipts/town/house/line-books.html")
+  expect without_tags(books).contains("General → Library → Books")
+  expect not page_at(files, "receipts/farms/house/line-police.html").contains("City")
+}
+
+test "a folded line's page has each service in it" {
+  page = page_at(county_files(threshold: 25), "receipts/town/house/line-everything-else.html")
+  expect between(page, "<h2>", "</h2>") == ["Fire", "Books"]
+  expect page.contains("less than 25% of the bill")
 }
 
 test "a tax's page says who pays it, and where each $100 goes" {
@@ -106,6 +128,24 @@ test "the amounts on a receipt add up, and it names just the districts that cove
   for caption in ["What it buys", "Who charges it"] {
     var amounts = amounts_in(page, caption)
     expect amounts.pop() == owed and amounts.sum() == owed
+  }
+}
+
+test "each line links to a page whose amounts add up to it" (
+  rows: List<Row>,
+  levies: List<Levy>,
+  value: Amount,
+  threshold: Threshold,
+) {
+  files = files_of(generated_region(rows, levies, value), threshold)
+  folder = "receipts/area-0/home"
+  page = page_at(files, "{folder}/index.html")
+  amounts = amounts_in(page, "What it buys")
+  links = between(page, "{folder}/line-", ".html")
+  expect links.size == amounts.size - 1
+  for at, link in links {
+    explanation = page_at(files, "{folder}/line-{link}.html")
+    expect dollars_in(between(explanation, "<tbody>", "</tbody>").join("")).sum() == amounts[at]
   }
 }
 

@@ -4,8 +4,9 @@ import ../bill { Charge }
 import ../money { Amount, dollars, short_dollars }
 import ../receipt { Line, Receipt }
 import ../region { AreaId, HomeId }
+import ../slugs
 import ../tax { Tax }
-import ./layout { Site, amount_row, amount_table, aside, share_row }
+import ./layout { Level, Site, amount_row, amount_table, aside, share_row }
 
 pub data Sample { area: AreaId, home: HomeId, receipt: Receipt }
 
@@ -13,28 +14,36 @@ pub fn Sample.name(self, site: Site) -> Text {
   "{site.region.homes[@home].name} in {site.region.areas[@area].name}"
 }
 
+// Returns the path of the page that explains each line.
+pub fn Sample.line_paths(self, site: Site) -> List<Text> {
+  titles = @receipt.lines.map(line => @receipt.title_of(site.region.budget, line))
+  slugs.for_names(titles).map(slug => "{site.receipt_folder(@area, @home)}/line-{slug}.html")
+}
+
 pub fn render(site: Site, sample: Sample) -> Html {
   value = site.region.homes[sample.home].value
   total = sample.receipt.bill.total()
-  lines = sample.receipt.lines.map(line => line_row(site, sample, line))
+  paths = sample.line_paths(site)
+  lines =
+    List.filled_by(paths.size, at => line_row(site, sample, sample.receipt.lines[at], paths[at]))
   charges = sample.receipt.bill.charges
     .sorted_by(charge => site.region.taxes[charge.tax].tax.district)
     .map(charge => charge_row(site, charge, value))
 
   site.page(:receipt, sample.name(site), """
     <p class="lead">A home that's assessed at {short_dollars(value)} pays <b>{dollars(total)}</b> a
-    year here.</p>
+    year here. Choose any line to see how the money gets there.</p>
     {amount_table("What it buys", lines, total)}
     {amount_table("Who charges it", charges, total)}
     """)
 }
 
-fn line_row(site: Site, sample: Sample, line: Line) -> Html {
+fn line_row(site: Site, sample: Sample, line: Line, path: Str) -> Html {
   budget = site.region.budget
-  title = sample.receipt.title_of(budget, line)
+  link = Level.receipt.link(path, sample.receipt.title_of(budget, line))
   services = Set.of(line.payments.map(payment => budget.services[payment.service].name)).keys()
   contents = if line.label is :service(_) { "" } else { summary_of(services) }
-  share_row("{title}{aside(contents)}", line.amount(), sample.receipt.bill.total())
+  share_row("{link}{aside(contents)}", line.amount(), sample.receipt.bill.total())
 }
 
 const names_in_summary = 4

@@ -1,0 +1,93 @@
+// The page that explains one line of one receipt.
+import markup
+import ../bill { Payment }
+import ../budget { ServiceId }
+import ../flow { Outlet, Routes }
+import ../money { Usd, dollars, percent }
+import ../receipt { Line }
+import ../region { TaxId }
+import ./layout { Level, Site, amount_table, aside, paragraph }
+import ./receipt_page { Sample }
+
+// How each tax reaches each service. That's the same for every home, so it's written just once.
+pub type Trails { by_payment: Map<(TaxId, ServiceId), List<Html>> }
+
+pub fn Trails.new(site: Site) -> Trails {
+  var by_payment = Map<(TaxId, ServiceId), List<Html>>()
+  for id: TaxId, traced in site.region.taxes {
+    routes = Routes.from(site.region.budget, traced.tax.fund)
+    for outlet in traced.outlets.sorted_by(outlet => -outlet.share) {
+      by_payment.get_or_insert((id, outlet.service), []).push(trail(site, routes, outlet))
+    }
+  }
+
+  Trails { by_payment }
+}
+
+fn trail(site: Site, routes: Routes, outlet: Outlet) -> Html {
+  stops: List<Html> = routes.to(outlet.fund).map(fund => "{site.fund_link(:receipt, fund)} → ")
+  "<li>{stops}{site.region.budget.services[outlet.service].name}</li>"
+}
+
+pub fn render(site: Site, trails: Trails, sample: Sample, line: Line) -> Html {
+  total = sample.receipt.bill.total()
+  back = Level.receipt.link(site.receipt_path(sample.area, sample.home), sample.name(site))
+  sections = line.payments
+    .group_by(payment => payment.service)
+    .entry_list()
+    .sorted_by(service => -sum_of(service.value))
+    .map(service => service_section(site, trails, sample, service.key, service.value))
+
+  site.page(:receipt, sample.receipt.title_of(site.region.budget, line), """
+    <p class="lead">This line is <b>{dollars(line.amount())}</b>, or {percent(line.amount(), total)}
+    of the {dollars(total)} bill for {back}.</p>
+    {paragraph(reason_for_folding(site, line))}
+    {sections}
+    <p><small>The arrows show the most direct route to each fund that does the spending. The amounts
+    include money that gets there by any other route.</small></p>
+    """)
+}
+
+fn sum_of(payments: [Payment]) -> Usd { payments.sum(payment => payment.amount) }
+
+fn reason_for_folding(site: Site, line: Line) -> Text {
+  limit = "less than {site.threshold.text().without_trailing_zeros()}% of the bill"
+  match line.label {
+    :service(_) => ""
+    :rest_of(group) => "It gathers the services under {group} that each get {limit}."
+    :everything_else => "It gathers services of several kinds that each get {limit}."
+  }
+}
+
+fn service_section(
+  site: Site,
+  trails: Trails,
+  sample: Sample,
+  id: ServiceId,
+  payments: [Payment],
+) -> Html {
+  service = site.region.budget.services[id]
+  rows = payments
+    .sorted_by(payment => -payment.amount)
+    .map(payment => payment_row(site, trails, sample, payment))
+  """
+    <h2>{service.name}</h2>
+    {paragraph(service.about)}
+    {amount_table("Taxes that pay for it", rows, sum_of(payments))}
+    """
+}
+
+fn payment_row(site: Site, trails: Trails, sample: Sample, payment: Payment) -> Html {
+  charge = sample.receipt.bill.charges.first_where(charge => charge.tax == payment.tax)
+    else panic("a payment is part of a charge")
+  routes = trails.by_payment.get((payment.tax, payment.service))
+    else panic("a tax has an outlet for each service that it pays for")
+
+  var share = "{percent(payment.amount, charge.amount)} of the {dollars(charge.amount)} that this tax charges."
+  if site.region.taxes[payment.tax].tax.earmark is some(earmark) {
+    share.add(" It's earmarked for: {earmark.purposes.join("; ")}.")
+  }
+
+  link = site.tax_link(:receipt, payment.tax)
+  layout.amount_row("{link}{aside(share)}<ul class='routes'>{routes}</ul>", payment.amount)
+}
