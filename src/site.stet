@@ -6,6 +6,7 @@ import ./pages/front
 import ./pages/fund_page
 import ./pages/layout { Site }
 import ./pages/line_page { Trails }
+import ./pages/method_page
 import ./pages/receipt_page { Sample }
 import ./pages/tax_page
 import ./receipt
@@ -18,6 +19,7 @@ pub fn generate<E>(region: Region, title: Str, threshold: Threshold, add: fn(Str
   site = Site.new(region, title, threshold)
   add("style.css", stylesheet)
   add("index.html", front.index_page(site).text())
+  add(layout.method_path, method_page.render(site).text())
   for id: TaxId, _ in region.taxes { add(site.tax_path(id), tax_page.render(site, id).text()) }
   for id: FundId, _ in region.budget.funds {
     add(site.fund_path(id), fund_page.render(site, id).text())

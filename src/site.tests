@@ -90,6 +90,11 @@ test "a fund's page keeps what it spends apart from what it passes on" {
   expect not library.contains("What it passes")
 }
 
+test "the total of the budgets leaves out transfers" {
+  page = page_at(county_files(), "how-it-works.html")
+  expect page.contains("spend $130. They also pass $20")
+}
+
 test "names are shown as text, whatever is in them" {
   files = files_of(loading.load(file => {
     var text = Text(small_county(file))

@@ -48,6 +48,8 @@ table Level.stylesheet(self) -> Html {
 // Returns a link from a page at this level to a path in the site.
 pub fn Level.link(self, path: Str, words: Str) -> Html { "<a href='{@href(path)}'>{words}</a>" }
 
+pub const method_path = "how-it-works.html"
+
 pub fn Site.receipt_folder(self, area: AreaId, home: HomeId) -> Text {
   "receipts/{@area_slugs[Int(area)]}/{@home_slugs[Int(home)]}"
 }
@@ -79,7 +81,7 @@ pub fn Site.page(self, level: Level, heading: Str, body: Html) -> Html {
     {level.stylesheet()}
     </head>
     <body>
-    <nav>{level.link("index.html", @title)}</nav>
+    <nav>{level.link("index.html", @title)} {level.link(method_path, "How it works")}</nav>
     <main>
     <h1>{heading}</h1>
     {body}
@@ -89,6 +91,10 @@ pub fn Site.page(self, level: Level, heading: Str, body: Html) -> Html {
     </html>
 
     """
+}
+
+pub fn Site.tiny_share(self) -> Text {
+  "less than {@threshold.text().without_trailing_zeros()}% of the bill"
 }
 
 // These two give nothing for a blank text.

@@ -51,11 +51,10 @@ pub fn render(site: Site, trails: Trails, sample: Sample, line: Line) -> Html {
 fn sum_of(payments: [Payment]) -> Usd { payments.sum(payment => payment.amount) }
 
 fn reason_for_folding(site: Site, line: Line) -> Text {
-  limit = "less than {site.threshold.text().without_trailing_zeros()}% of the bill"
   match line.label {
     :service(_) => ""
-    :rest_of(group) => "It gathers the services under {group} that each get {limit}."
-    :everything_else => "It gathers services of several kinds that each get {limit}."
+    :rest_of(group) => "It gathers the services under {group} that each get {site.tiny_share()}."
+    :everything_else => "It gathers services of several kinds that each get {site.tiny_share()}."
   }
 }
 
