@@ -8,6 +8,20 @@ pub data Line { label: Label, payments: List<Payment> }
 
 pub fn Line.amount(self) -> Usd { @payments.sum(payment => payment.amount) }
 
+pub data Item { service: ServiceId, amount: Usd, payments: List<Payment> }
+
+// Returns each service on the line, largest first.
+pub fn Line.items(self) -> List<Item> {
+  @payments
+    .group_by(payment => payment.service)
+    .map((service, payments) => Item {
+      service,
+      amount: payments.sum(each => each.amount),
+      payments,
+    })
+    .sorted_by(item => -item.amount)
+}
+
 pub type Receipt { pub readonly bill: Bill, pub readonly lines: List<Line> }
   // The lines add up to the bill.
   claim @lines.sum(line => amount_of(line)) == @bill.charges.sum(charge => charge.amount)

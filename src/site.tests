@@ -64,6 +64,7 @@ test "a folded line's page has each service in it" {
   page = page_at(county_files(threshold: 25), "receipts/town/house/line-everything-else.html")
   expect between(page, "<h2>", "</h2>") == ["Fire", "Books"]
   expect page.contains("less than 25% of the bill")
+  expect not page_at(county_files(), "receipts/town/house/line-fire.html").contains("<h2>")
 }
 
 test "a tax's page says who pays it, and where each $100 goes" {

@@ -3,8 +3,8 @@ import markup
 import ../bill { Payment }
 import ../budget { ServiceId }
 import ../flow { Outlet, Routes }
-import ../money { Usd, dollars, percent }
-import ../receipt { Line }
+import ../money { dollars, percent }
+import ../receipt { Item, Line }
 import ../region { TaxId }
 import ./layout { Level, Site, amount_table, aside, paragraph }
 import ./receipt_page { Sample }
@@ -32,11 +32,8 @@ fn trail(site: Site, routes: Routes, outlet: Outlet) -> Html {
 pub fn render(site: Site, trails: Trails, sample: Sample, line: Line) -> Html {
   total = sample.receipt.bill.total()
   back = Level.receipt.link(site.receipt_path(sample.area, sample.home), sample.name(site))
-  sections = line.payments
-    .group_by(payment => payment.service)
-    .entry_list()
-    .sorted_by(service => -sum_of(service.value))
-    .map(service => service_section(site, trails, sample, service.key, service.value))
+  is_folded = line.label is not :service(_)
+  sections = line.items().map(item => item_section(site, trails, sample, item, is_folded))
 
   site.page(:receipt, sample.receipt.title_of(site.region.budget, line), """
     <p class="lead">This line is <b>{dollars(line.amount())}</b>, or {percent(line.amount(), total)}
@@ -48,8 +45,6 @@ pub fn render(site: Site, trails: Trails, sample: Sample, line: Line) -> Html {
     """)
 }
 
-fn sum_of(payments: [Payment]) -> Usd { payments.sum(payment => payment.amount) }
-
 fn reason_for_folding(site: Site, line: Line) -> Text {
   match line.label {
     :service(_) => ""
@@ -58,21 +53,16 @@ fn reason_for_folding(site: Site, line: Line) -> Text {
   }
 }
 
-fn service_section(
-  site: Site,
-  trails: Trails,
-  sample: Sample,
-  id: ServiceId,
-  payments: [Payment],
-) -> Html {
-  service = site.region.budget.services[id]
-  rows = payments
+fn item_section(site: Site, trails: Trails, sample: Sample, item: Item, is_folded: Bool) -> Html {
+  service = site.region.budget.services[item.service]
+  heading: Html = if is_folded { "<h2>{service.name}</h2>" } else { "" }
+  rows = item.payments
     .sorted_by(payment => -payment.amount)
     .map(payment => payment_row(site, trails, sample, payment))
   """
-    <h2>{service.name}</h2>
+    {heading}
     {paragraph(service.about)}
-    {amount_table("Taxes that pay for it", rows, sum_of(payments))}
+    {amount_table("Taxes that pay for it", rows, item.amount)}
     """
 }
 

@@ -27,7 +27,8 @@ pub fn render(site: Site) -> Html {
       <p>These budgets spend {short_dollars(budget.spent())}. They also pass {short_dollars(passed_on)}
       between funds, which isn't counted a second time.</p>
       <p>An earmarked tax is divided only among the purposes that it was raised for, in proportion to
-      how much of its fund's money reaches each one.</p>
+      how much of its fund's money reaches each one. Other taxes in that fund are still divided
+      over its whole budget.</p>
       <h2>From services to lines</h2>
       <p>Each tax is divided into whole cents with none left over, so the lines add up to the bill
       exactly.</p>

@@ -41,7 +41,7 @@ pub fn render(site: Site, sample: Sample) -> Html {
 fn line_row(site: Site, sample: Sample, line: Line, path: Str) -> Html {
   budget = site.region.budget
   link = Level.receipt.link(path, sample.receipt.title_of(budget, line))
-  services = Set.of(line.payments.map(payment => budget.services[payment.service].name)).keys()
+  services = line.items().map(item => budget.services[item.service].name)
   contents = if line.label is :service(_) { "" } else { summary_of(services) }
   share_row("{link}{aside(contents)}", line.amount(), sample.receipt.bill.total())
 }
