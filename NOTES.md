@@ -17,3 +17,24 @@
 4. My receipt has every district that covers my area, and no other.
 5. A mistake in the figures is reported, and never published as a receipt.
 6. Building the site never destroys a file that the program didn't write, or leaves half a site.
+
+## Other rules
+- Each tax is rounded to the nearest cent, with half a cent rounded up. Its cents are then divided
+  among services by largest remainder. A service that gets no cent of a bill isn't on its receipt.
+- An earmarked tax is divided among its purposes in proportion to how much of its fund's money
+  reaches each. One that reaches none of them is refused, as is any tax that's never spent.
+- If an earmark's name is both a service and a group, it means just the service.
+- A fund that's passed more than it pays out is refused, since the rest can't be followed. What it
+  saves has to be entered as a service, such as "Reserves".
+- A line is one service, whichever districts pay for it. Lines go from largest to smallest.
+- The tiny services of a group share a line. What's still tiny goes on "Everything else", which comes
+  last. An item is never folded by itself.
+- Names match whatever their capitals and spacing. A name, a tax, a transfer or a fund's spending on
+  a service that's entered twice is refused, not added up.
+- Also refused: an unknown column, an area that no district covers, a district with no tax, a fund
+  that pays itself, and a file with no rows, other than transfers.csv.
+- Amounts run from 0 to $1 trillion, and may have a `$` and commas. Rates run from 0 to 1,000 mills,
+  with up to six decimals. All spending, all transfers, or all taxes on one home may total up to
+  $1 quadrillion.
+- Only the first file with mistakes is reported, in the order of README.md's table.
+- The site's folder can't be a link or be given as `.`, and the folder above it has to exist.
