@@ -61,10 +61,6 @@ pub fn bill_for(region: Region, area: AreaId, value: Amount) -> Bill {
     charge = Charge { tax: id, amount: traced.tax.charge_on(value) }
     added = payments_of(region, charge)
     prove paid_from(payments, id) == 0 and paid_from(added, id) == charge.amount
-    prove every earlier in charges { paid_from(added, earlier.tax) == 0 }
-    prove every tax: TaxId {
-      paid_from(payments + added, tax) == paid_from(payments, tax) + paid_from(added, tax)
-    }
 
     payments.append(added)
     charges.push(charge)

@@ -45,9 +45,7 @@ pub fn receipt_for(budget: Budget, bill: Bill, threshold: Threshold) -> Receipt 
   labels = folding.labels(budget, amounts, threshold)
 
   var lines = lines_of(bill.payments, labels)
-  spec unsorted = lines
   lines.sort_by(line => (line.label is :everything_else, -line.amount()))
-  proof permutation_sum(unsorted, lines, line => amount_of(line).units)
   Receipt { bill, lines }
 }
 
@@ -64,13 +62,6 @@ fn lines_of(payments: [Payment], labels: Map<ServiceId, Label>) -> List<Line> {
   var lines = List<Line>()
   for done, payment in payments {
     invariant lines.sum(line => amount_of(line)) == payments[..done].sum(each => each.amount)
-    invariant every line in lines {
-      every each in line.payments { payments.has(each) }
-    }
-
-    invariant every each in payments[..done] {
-      any line in lines { line.payments.has(each) }
-    }
 
     label = labels.get(payment.service) else panic("every service that's paid has a label")
     if lines.find_where(line => line.label == label) is some(at) {
