@@ -10,13 +10,32 @@ const manifest_name = ".tax-receipts-files"
 // The site's folder holds a file that the program didn't write.
 pub data Occupied { file: Text }
 
+// The program only writes plain files, so a link is someone else's even if it has a page's name.
+fn first_foreign(entries: [io.WalkEntry], manifest: Str) -> Text? {
+  claim (result is none) == every entry in entries {
+    entry.stat.kind is :folder or (entry.stat.kind is :file and manifest.lines().has(entry.name))
+  }
+
+  ours = Set.of(manifest.lines().map(name => Text(name)))
+  for entry in entries {
+    is_ours = entry.stat.kind is :file and ours.has(entry.name)
+    if entry.stat.kind is not :folder and not is_ours { return entry.name }
+  }
+
+  none
+}
+
 fn foreign_file_in(folder: Path) -> Text? {
+  // Nothing that the walk finds is passed over.
+  claim if succeeds and result is none {
+    io.exists(folder) returned false or any io.walk(walked, _, _) returned entries {
+      walked == folder and any first_foreign(checked, _) returned none { checked == entries }
+    }
+  }
+
   if not io.exists(folder) { return none }
   manifest = io.read_text("{folder}/{manifest_name}") catch io.Error { reason: :missing, .. } { "" }
-  ours = Set.of(manifest.lines().map(name => Text(name)))
-  io
-    .walk(folder, _ => true)
-    .first_where(entry => entry.stat.kind is not :folder and not ours.has(entry.name))?.name
+  first_foreign(io.walk(folder, _ => true), manifest)
 }
 
 // `fill` is given a function that adds a file, by its path in the site. The folder then holds all
@@ -25,7 +44,7 @@ pub fn replace_site(
   folder: Path,
   fill: fn(fn(Str, Str) fails error.Error) fails error.Error,
 ) -> Int {
-  claim before file_trees.save_tree_with(_, _, _) { foreign_file_in returned none }
+  claim before file_trees.save_tree_with(target, _, _) { foreign_file_in(target) returned none }
 
   if foreign_file_in(folder) is some(file) { fail Occupied { file } }
 

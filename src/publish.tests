@@ -1,3 +1,4 @@
+import file_details
 import system { FakeDisk }
 import unix
 
@@ -30,4 +31,66 @@ test "a file that someone added to the site stops the build" {
   io.save("site/pages/logo.png", "mine")
   expect publish(["pages/a.html"]) fails Occupied { file: "pages/logo.png" }
   expect io.exists("site/pages/logo.png")
+}
+
+const others_names: List<Text> = [
+  "pages/a.html.bak",
+  "pages/A.html",
+  "a.html",
+  "CNAME",
+  ".htaccess",
+  "pages/.hidden",
+  "pages/{manifest_name}",
+  ".git/config",
+  ".git/objects/ab/cdef",
+  ".well-known/security.txt",
+  "node_modules/a/b/c/d/e/f/g/h/index.js",
+]
+
+test "someone's file stops the build, whatever its name, depth or size" {
+  (name, contents) = (each(others_names), each("mine", ""))
+  publish(["pages/a.html"])
+  Fs.files["site/{name}"] = copy contents.bytes
+  before = copy Fs.files
+  expect publish(["pages/b.html"]) fails Occupied(occupied) and occupied.file == name
+  expect Fs.files == before
+}
+
+test "someone's link stops the build, wherever it leads, and even if it has a page's name" {
+  publish(["index.html", "pages/a.html"])
+  io.save("logo.png", "mine")
+  io.make_folders("photos")
+  (name, target) = (each("link", ".link", "index.html"), each("a.html", "logo.png", "photos"))
+  io.remove("site/{name}")
+  file_details.make_symlink(system.any_path("../{target}"), "site/{name}")
+  expect publish(["index.html"]) fails Occupied(occupied) and occupied.file == name
+  expect io.list("site").any(entry => entry.name == name and entry.stat.kind is :link)
+}
+
+test "a file that has the name of a page from an earlier build is someone else's" {
+  publish(["index.html", "about.html"])
+  publish(["index.html"])
+  io.save("site/about.html", "mine")
+  expect publish(["index.html", "about.html"]) fails Occupied { file: "about.html" }
+}
+
+test "a folder that can't be read isn't taken to be empty" {
+  publish(["index.html"])
+  Fs.files["site/private/letter.txt"] = copy "mine".bytes
+  file_details.chmod("site/private", 0o300)
+  expect publish(["index.html"]) fails io.Error { reason: :denied, .. }
+  expect Fs.files.has("site/private/letter.txt")
+}
+
+test "a file or a link isn't replaced by the site's folder" {
+  io.make_folders("elsewhere")
+  if each(true, false) {
+    io.save("site", "mine")
+  } else {
+    file_details.make_symlink("elsewhere", "site")
+  }
+
+  before = io.list(".").map(entry => (entry.name, entry.stat.kind))
+  expect publish(["index.html"]) fails _
+  expect io.list(".").map(entry => (entry.name, entry.stat.kind)) == before
 }
