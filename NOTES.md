@@ -38,3 +38,7 @@
   $1 quadrillion.
 - Only the first file with mistakes is reported, in the order of README.md's table.
 - The site's folder can't be a link or be given as `.`, and the folder above it has to exist.
+- In the site's folder, a link is someone else's file even if it has a page's name. An empty folder
+  isn't a file, and goes with the old site.
+- The site's folder is checked before the pages are written, and again just before it's replaced. A
+  file that's saved there in the moment between that last check and the swap would still be lost.

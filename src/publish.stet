@@ -63,6 +63,9 @@ pub fn replace_site(
     })
 
     tree.add_file(manifest_name, add => add("{manifest_name}\n{names.join("\n")}\n"))
+
+    // A large site takes a while to write, and the old folder is about to go with all that's in it.
+    if foreign_file_in(folder) is some(file) { fail Occupied { file } }
   })
 
   names.size

@@ -94,3 +94,14 @@ test "a file or a link isn't replaced by the site's folder" {
   expect publish(["index.html"]) fails _
   expect io.list(".").map(entry => (entry.name, entry.stat.kind)) == before
 }
+
+test "a file that's saved in the site while it's being built stops the build" {
+  if each(true, false) { publish(["index.html"]) }
+  expect replace_site("site", add => {
+    add("new.html", "new")
+    Fs.files["site/logo.png"] = copy "mine".bytes
+  }) fails Occupied { file: "logo.png" }
+
+  expect io.read_text("site/logo.png") == "mine" and not io.exists("site/new.html")
+  expect io.list_names(".") == ["site"]
+}
