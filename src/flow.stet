@@ -53,6 +53,9 @@ pub fn outlets(budget: Budget, source: FundId) -> List<Outlet> {
 
   total = found.sum(outlet => outlet.share)
   for edit outlet in found { outlet.share /= total }
+
+  // At the end of a long chain of transfers, dividing can leave a share too small for a float.
+  found.retain(outlet => outlet.share > 0)
   found
 }
 

@@ -1,3 +1,4 @@
+import ./budget { Fund, Service, Spending, Transfer }
 import ./fixtures {
   Row, ServiceNumber, balanced_budget_of, fund_id, fund_count, service_count, service_id,
 }
@@ -47,6 +48,41 @@ test "an earmarked tax passes by what it's not for, in its own fund and in later
 test "an earmarked tax that can't reach its purposes isn't sent anywhere else" {
   expect divided([:spend(0, 0, 70), :spend(1, 3, 10)], [3], 300) is none
   expect divided([:spend(0, 0, 70), :spend(0, 3, 0)], [3], 300) is none
+}
+
+// Each fund spends on a service of its own, and passes a thousandth as much to the next one. The
+// first is far larger than the rest. Past the hundredth, a fund's share is too small for a float.
+fn long_chain(length: Int) -> Budget {
+  var budget = Budget {
+    funds: List.filled_by(length, n => Fund { name: "Fund {n}" }),
+    services: List.filled_by(length, n => Service { name: "Service {n}", group: "All" }),
+  }
+
+  for n in 0..length {
+    (service, next) = (service_id(budget, n), fund_id(budget, min(n + 1, length - 1)))
+    edit fund = budget.funds[n]
+    fund.spending.push(Spending { service, amount: if n == 0 { 999_999_000 } else { 999_000 } })
+    if n + 1 < length { fund.transfers.push(Transfer { to: next, amount: 1000 }) }
+  }
+
+  budget
+}
+
+test "a tax is followed down a chain of funds so long that its share dwindles to nothing" {
+  budget = long_chain(120)
+  traced = trace_tax(budget, plain_tax(budget)) else panic("the first fund spends it")
+  expect traced.divide(10_000_000).filter(part => part > 0) == [9_999_990, 9.99, 0.01]
+}
+
+test "an earmark down a chain of funds gets all of its tax, unless a float can't hold its share" {
+  budget = long_chain(120)
+  far = each(95..120)
+  earmark = Earmark { purposes: [], services: [service_id(budget, far)] }
+  if trace_tax(budget, Tax { ..plain_tax(budget), earmark }) is some(traced) {
+    expect traced.divide(50) == [50] and Int(traced.shares[0].service) == far
+  } else {
+    expect far > 100
+  }
 }
 
 type SmallAmount = Usd where 1 <= it <= 20
