@@ -32,6 +32,8 @@
   last. An item is never folded by itself.
 - Names match whatever their capitals and spacing. A name, a tax, a transfer or a fund's spending on
   a service that's entered twice is refused, not added up.
+- A name that a list would take for several is refused: an area called `*`, or an area, service or
+  group called "A; B" when A and B are names too.
 - Also refused: an unknown column, an area that no district covers, a district with no tax, a fund
   that pays itself, and a file with no rows, other than transfers.csv.
 - Amounts run from 0 to $1 trillion, and may have a `$` and commas. Rates run from 0 to 1,000 mills,

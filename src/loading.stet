@@ -161,7 +161,12 @@ fn Loader.earmark_in(self, row: Row) -> Earmark {
 // Returns the mistakes that only show once all of a file has been read.
 fn Loader.problems_after(self, file: Sheet) -> List<Text> {
   match file {
-    :services | :funds | :areas => []
+    :services => ambiguous(
+      @region.budget.services.flat_map(service => [service.name, service.group]),
+      star_means_all: false,
+    )
+    :funds => []
+    :areas => ambiguous(@region.areas.map(area => area.name), star_means_all: true)
     :spending => excess(@region.budget.funds.flat_map(fund => fund.spending.map(s => s.amount)))
     :transfers => {
       too_much = excess(@region.budget.funds.flat_map(fund => fund.transfers.map(t => t.amount)))
@@ -191,6 +196,19 @@ fn gaps_in(budget: Budget) -> List<Text> {
     gap => "\"{budget.funds[gap.fund].name}\" is passed {dollars(gap.missing)} more than it pays out. "
       + "If it saves that, add it to spending.csv as a service such as \"Reserves\""
   )
+}
+
+// A list that was meant to have the name "North; South" would be read as "North" and "South". If
+// those are names too, nothing else would show the mistake.
+fn ambiguous(names: [Text], star_means_all: Bool) -> List<Text> {
+  keys = Set.of(names.map(name => sheet.key_of(name)))
+  Set.of(names)
+    .filter(name => if name.has(';') {
+      name.split(';').all(part => keys.has(sheet.key_of(part)))
+    } else {
+      star_means_all and name == "*"
+    })
+    .map(name => "\"{name}\" would be taken for several names. Rename it")
 }
 
 fn uncovered_areas(region: Region) -> List<Text> {

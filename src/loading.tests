@@ -78,6 +78,23 @@ test "what would leave a tax off a receipt is refused" {
   }) fails Invalid { problems: [Problem { message: `no district covers "Farms"`, .. }] }
 }
 
+test "a name that a list would take for something else is refused" {
+  expect problems_with(:areas, "town;Farms\n")
+    == `areas.csv: "town;Farms" would be taken for several names. Rename it`
+  expect problems_with(:areas, "*\n")
+    == `areas.csv: "*" would be taken for several names. Rename it`
+  expect problems_with(:services, each("Fire; Culture,Other\n", "Other,Fire; Culture\n"))
+    == `services.csv: "Fire; Culture" would be taken for several names. Rename it`
+}
+
+test "any other name may have a semicolon, and a list that has it is refused" {
+  expect problems_with(:areas, "Town; east\n") == "no problem"
+  expect problems_with(:services, "Fire; rescue,Safety\n") == "no problem"
+  expect load_with([(:areas, "Town; east\n"), (:districts, "Port,Town; east\n")]) fails Invalid {
+    problems: [Problem { message: `"east" isn't in areas.csv`, .. }],
+  }
+}
+
 test "only transfers.csv may have no rows" {
   empty = each(Sheet.all)
   _ = load(file => if file == empty {
