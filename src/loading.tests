@@ -1,4 +1,5 @@
 import tasks
+import ./counties { County, district_of, group_of, numbers }
 import ./fixtures { small_county }
 
 // Loads the small county with rows added to some of its files.
@@ -33,6 +34,53 @@ test "an earmark names services or groups" {
 test "an earmark that names both a service and a group means the service" {
   expect earmarked_services([(:services, "Safety,safety\n"), (:spending, "General,Safety,1\n")])
     == [3]
+}
+
+test "a list is read to its end, however long it is" {
+  names = List.filled_by(300, n => "N{n}")
+  all_but_first = names[1..].join(";")
+  region = load_with([
+    (:services, names.map(name => "{name},Other\n").join("")),
+    (:spending, names.map(name => "General,{name},1\n").join("")),
+    (:areas, names.join("\n")),
+    (:districts, "Port,{all_but_first}\n"),
+    (:taxes, "Port,Levy,1,General,{all_but_first}\n"),
+  ])
+  expect region.districts[0].areas.size == 302
+  expect region.districts[2].areas.map(area => region.areas[area].name) == names[1..]
+  expect region.taxes[2].shares.map(share => region.budget.services[share.service].name)
+    == names[1..]
+}
+
+test "districts, taxes and homes are loaded as they were entered" (county: County) {
+  region = load(file => county.text_of(file))
+  expect region.districts.size == county.covers.size and region.taxes.size == county.taxes.size
+  expect region.homes.map(home => home.value) == county.homes
+  for n, district in region.districts {
+    expect district.areas.map(area => Int(area)).sorted()
+      == numbers(counties.area_count).filter(area => county.is_covered(area, n))
+  }
+
+  for n, levy in county.taxes {
+    levied = region.taxes[n].tax
+    expect Int(levied.district) == district_of(n) and Int(levied.fund) == levy.fund
+    expect (levied.mills, levied.exemption, levied.flat) == (levy.mills, levy.exemption, levy.flat)
+    expect region.taxes[n].shares.map(share => Int(share.service)).sorted()
+      == numbers(fixtures.service_count).filter(service => levy.may_pay_for(service))
+  }
+}
+
+test "a budget is loaded as it was entered, with each transfer once" (county: County) {
+  budget = load(file => county.text_of(file)).budget
+  expect budget.services.map(service => service.group)
+    == numbers(fixtures.service_count).map(n => "Group {group_of(n)}")
+  expect budget.funds.size == county.spending.size
+  for n, fund in budget.funds {
+    expect fund.spending.map(item => (Int(item.service), Usd(item.amount)))
+      == numbers(fixtures.service_count).map(service => (service, Usd(county.spending[n][service])))
+    expect fund.transfers.map(transfer => (Int(transfer.to), Usd(transfer.amount)))
+      == numbers(fixtures.fund_count).filter_map(to => (to, try county.passed(n, to)))
+  }
 }
 
 test "every bad row of a file is reported" {
