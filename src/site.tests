@@ -1,6 +1,7 @@
+import ./counties { County, area_count, district_count, district_of, numbers, tax_count }
 import ./fixtures { AreaNumber, Levy, Row, region_of, small_county }
 import ./loading
-import ./money { Amount, Usd }
+import ./money { Amount, Usd, dollars, short_dollars }
 import ./region { Home }
 
 fn files_of(region: Region, threshold: Threshold = 1) -> Map<Text, Text> {
@@ -170,6 +171,128 @@ test "every link leads to a page of the site" (rows: List<Row>, levies: List<Lev
       }
 
       expect files.has(target.join("/"))
+    }
+  }
+}
+
+// The tests from here on go from a generated county's files to what a resident reads.
+
+fn site_of(county: County, threshold: Threshold = 1) -> Map<Text, Text> {
+  files_of(loading.load(file => county.text_of(file)), threshold)
+}
+
+// Returns the words of some HTML, with one space between each two.
+fn words_in(html: Str) -> Text {
+  between(">{html}<", ">", "<").join(" ").words().list().join(" ")
+}
+
+// Returns the words of each row in a page's table. The last row is the total.
+fn rows_in(page: Str, caption: Str) -> List<Text> {
+  between(page, "<caption>{caption}</caption>", "</table>")
+    .flat_map(rows => between(rows, "<tr>", "</tr>"))
+    .map(row => words_in(row))
+}
+
+// Returns the heading of the page that the first link in some HTML leads to.
+fn heading_behind(files: Map<Text, Text>, html: Str) -> Text {
+  link = between(html.replace("'", "\""), "href=\"", "\"")[0]
+  path = link.split('/').filter(step => step != "." and step != "..").join("/")
+  between(page_at(files, path), "<h1>", "</h1>")[0]
+}
+
+fn tax_name(tax: Int) -> Text { "District {district_of(tax)}: Tax {tax}" }
+
+// Works a charge out from README.md's words, without the program's arithmetic.
+fn charge_of(levy: counties.Levy, value: Usd) -> Usd {
+  billionths = i128(max(value.units - levy.exemption.units, 0)) * levy.mills.units
+  levy.flat + Usd(0.01) * Int((billionths + 500_000_000) / 1_000_000_000)
+}
+
+// Returns the taxes that an area pays, a district at a time.
+fn taxes_in(county: County, area: Int) -> List<Int> {
+  numbers(tax_count).filter(tax => county.is_covered(area, district_of(tax))).sorted_by(district_of)
+}
+
+fn bill_in(county: County, area: Int, value: Usd) -> Usd {
+  taxes_in(county, area).sum(tax => charge_of(county.taxes[tax], value))
+}
+
+test "the front page has each area's own districts and bills, and links to its receipts" (
+  county: County,
+) {
+  files = site_of(county)
+  sections = between(page_at(files, "index.html"), "<section>", "</section>")
+  expect sections.size == area_count
+  for area, section in sections {
+    districts = numbers(district_count).filter(n => county.is_covered(area, n))
+    var expected =
+      "Area {area} About area {area} Taxed by: " + districts.map(n => "District {n}").join(" · ")
+    for home, value in county.homes {
+      total = dollars(bill_in(county, area, value))
+      expected.add(" Home {home} Assessed at {short_dollars(value)} {total} a year")
+    }
+
+    expect words_in(section) == expected
+    for home, choice in between(section, "<li>", "</li>") {
+      expect heading_behind(files, choice) == "Home {home} in Area {area}"
+    }
+  }
+}
+
+test "a charge's working has the value that's left after the exemption" {
+  taxes = """
+    district,tax,mills,exemption,flat,fund,earmark
+    County,Levy,3.85,25000,,General,
+    County,Both,1,50000.50,12,General,
+    City,Exempt,2,300000,,General,
+    City,Fee,,,85,General,
+    """
+  files = files_of(loading.load(file => if file == :taxes { taxes } else { small_county(file) }))
+  expect rows_in(page_at(files, "receipts/town/house/index.html"), "Who charges it") == [
+    "County: Levy 3.85 mills on $175,000, after an exemption of $25,000 $673.75",
+    "County: Both 1 mill on $149,999.50, after an exemption of $50,000.50, plus $12 for each home "
+      + "$162.00",
+    "City: Exempt 2 mills on $0, after an exemption of $300,000 $0.00",
+    "City: Fee $85 for each home $85.00",
+    "Total $920.75",
+  ]
+}
+
+fn dollars_of(word: Str) -> Usd {
+  Usd.read(word.trim_prefix("$").replace(",", "")) else panic("{word} isn't an amount")
+}
+
+// Does what a resident would with a working such as "2 mills on $5,000, plus $3 for each home".
+fn repeat_working(words: [Str]) -> Usd {
+  var charge = Usd(0)
+  for at, word in words {
+    if word == "for" { charge += dollars_of(words[at - 1]) }
+    if word == "on" {
+      mills = money.parse_mills(words[at - 2]) else panic("a rate comes first")
+      charge += money.tax_on(Amount(dollars_of(words[at + 1])), mills)
+    }
+  }
+
+  charge
+}
+
+test "a receipt has just its area's taxes, and repeating each working gives that tax's charge" (
+  county: County,
+) {
+  files = site_of(county)
+  for area in 0..area_count {
+    for home, value in county.homes {
+      page = page_at(files, "receipts/area-{area}/home-{home}/index.html")
+      (taxes, total) = (taxes_in(county, area), dollars(bill_in(county, area, value)))
+      expect words_in(page).contains("assessed at {short_dollars(value)} pays {total} a year")
+
+      var rows = rows_in(page, "Who charges it")
+      expect rows.pop() == "Total {total}" and rows.size == taxes.size
+      for at, tax in taxes {
+        charge = charge_of(county.taxes[tax], value)
+        expect rows[at].starts_with("{tax_name(tax)} ") and rows[at].ends_with(" {dollars(charge)}")
+        expect repeat_working(rows[at].words().list()) == charge
+      }
     }
   }
 }
