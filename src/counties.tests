@@ -12,7 +12,8 @@ pub const home_count = 3
 // Services 0 and 3 are in group 0, and so on.
 const group_count = 3
 
-type AreaNumber = Int where 0 <= it < area_count
+pub type AreaNumber = Int where 0 <= it < area_count
+pub type HomeNumber = Int where 0 <= it < home_count
 type GroupNumber = Int where 0 <= it < group_count
 type Covers = List<AreaNumber> where 1 <= it.size <= 8
 pub type Purpose = service(ServiceNumber) | group(GroupNumber)

@@ -1,7 +1,7 @@
 import ./counties { County, area_count, district_count, district_of, numbers, tax_count }
-import ./fixtures { AreaNumber, Levy, Row, region_of, small_county }
+import ./fixtures { AreaNumber, Levy, Row, fund_count, region_of, service_count, small_county }
 import ./loading
-import ./money { Amount, Usd, dollars, short_dollars }
+import ./money { Amount, Usd, dollars, percent, short_dollars }
 import ./region { Home }
 
 fn files_of(region: Region, threshold: Threshold = 1) -> Map<Text, Text> {
@@ -183,7 +183,8 @@ fn site_of(county: County, threshold: Threshold = 1) -> Map<Text, Text> {
 
 // Returns the words of some HTML, with one space between each two.
 fn words_in(html: Str) -> Text {
-  between(">{html}<", ">", "<").join(" ").words().list().join(" ")
+  text = between(">{html}<", ">", "<").join(" ").replace("&lt;", "<").replace("&gt;", ">")
+  text.words().list().join(" ")
 }
 
 // Returns the words of each row in a page's table. The last row is the total.
@@ -193,12 +194,13 @@ fn rows_in(page: Str, caption: Str) -> List<Text> {
     .map(row => words_in(row))
 }
 
-// Returns the heading of the page that the first link in some HTML leads to.
-fn heading_behind(files: Map<Text, Text>, html: Str) -> Text {
+// Returns the page that the first link in some HTML leads to. Links start from the site's top.
+fn page_behind(files: Map<Text, Text>, html: Str) -> Text {
   link = between(html.replace("'", "\""), "href=\"", "\"")[0]
-  path = link.split('/').filter(step => step != "." and step != "..").join("/")
-  between(page_at(files, path), "<h1>", "</h1>")[0]
+  page_at(files, link.split('/').filter(step => step != "." and step != "..").join("/"))
 }
+
+fn heading_of(page: Str) -> Text { between(page, "<h1>", "</h1>")[0] }
 
 fn tax_name(tax: Int) -> Text { "District {district_of(tax)}: Tax {tax}" }
 
@@ -234,7 +236,7 @@ test "the front page has each area's own districts and bills, and links to its r
 
     expect words_in(section) == expected
     for home, choice in between(section, "<li>", "</li>") {
-      expect heading_behind(files, choice) == "Home {home} in Area {area}"
+      expect heading_of(page_behind(files, choice)) == "Home {home} in Area {area}"
     }
   }
 }
@@ -293,6 +295,160 @@ test "a receipt has just its area's taxes, and repeating each working gives that
         expect rows[at].starts_with("{tax_name(tax)} ") and rows[at].ends_with(" {dollars(charge)}")
         expect repeat_working(rows[at].words().list()) == charge
       }
+    }
+  }
+}
+
+// A row of a line's page: what one tax pays for one service.
+data Paid { tax: Int, service: Int, amount: Usd }
+
+fn number_after(text: Str, word: Str) -> Int {
+  text.split_text("{word} ").list()[1].first_bytes(1).to_int() else panic("no {word} in {text}")
+}
+
+// Reads a line's page, and checks its totals and its percentages on the way.
+fn payments_on(page: Str, county: County, value: Usd) -> List<Paid> {
+  headings = between(page, "<h2>", "</h2>")
+  services = if headings.is_empty() { List.filled(1, heading_of(page)) } else { headings }
+  tables = between(page, "<table>", "</table>")
+  expect tables.size == services.size
+
+  var found = List<Paid>()
+  for at, table_html in tables {
+    service = number_after(services[at], "Service")
+    var amounts = dollars_in(table_html)
+    total = amounts.pop()
+    expect total == amounts.sum()
+    for position, amount in amounts {
+      row = words_in(between(table_html, "<tr>", "</tr>")[position])
+      tax = number_after(row, "Tax")
+      charge = charge_of(county.taxes[tax], value)
+      expect row.starts_with("{tax_name(tax)} {percent(amount, charge)} of the {dollars(charge)} ")
+      found.push(Paid { tax, service, amount })
+    }
+  }
+
+  found
+}
+
+test "a receipt's lines and their pages spend each tax once, and only on what it's for" (
+  county: County,
+  area: counties.AreaNumber,
+  home: counties.HomeNumber,
+  threshold: Threshold,
+) {
+  files = site_of(county, threshold)
+  value = county.homes[home]
+  total = bill_in(county, area, value)
+  receipt = page_at(files, "receipts/area-{area}/home-{home}/index.html")
+
+  var shown = List<Paid>()
+  for row in between(between(receipt, "<tbody>", "</tbody>")[0], "<tr>", "</tr>") {
+    page = page_behind(files, row)
+    paid = payments_on(page, county, value)
+    amount = paid.sum(each => each.amount)
+    expect words_in(row).starts_with(heading_of(page))
+    expect words_in(row).ends_with(" {dollars(amount)} {percent(amount, total)}")
+    expect words_in(page).contains(
+      "This line is {dollars(amount)} , or {percent(amount, total)} of the {dollars(total)} bill "
+        + "for Home {home} in Area {area}"
+    )
+    shown.append(paid)
+  }
+
+  expect shown.all(paid => county.taxes[paid.tax].may_pay_for(paid.service))
+  for tax, levy in county.taxes {
+    owed = if county.is_covered(area, district_of(tax)) { charge_of(levy, value) } else { 0 }
+    expect shown.filter(paid => paid.tax == tax).sum(paid => paid.amount) == owed
+  }
+
+  region = loading.load(file => county.text_of(file))
+  expect shown.map(paid => (paid.tax, paid.service, paid.amount)).sorted()
+    == bill.bill_for(region, AreaId.at(region.areas, area), value).payments
+      .map(payment => (Int(payment.tax), Int(payment.service), payment.amount))
+      .sorted()
+}
+
+test "each tax's page has its own rate, fund, earmark, services and areas" (county: County) {
+  files = site_of(county)
+  region = loading.load(file => county.text_of(file))
+  for tax, levy in county.taxes {
+    page = page_at(files, "taxes/district-{district_of(tax)}-tax-{tax}.html")
+    words = words_in(page)
+    expect words.contains("It's paid into Fund {levy.fund} .")
+    expect between(words, "earmarked for: ", ".").join("") == levy.purposes().join("; ")
+    expect words.contains("also pays for other things")
+      == numbers(service_count).any(service => not levy.may_pay_for(service))
+
+    rate = between(page, `<p class="lead">`, "</p>")[0]
+    expect rate.contains("{money.mills_text(levy.mills)} on") == (levy.mills > 0)
+    expect rate.contains("above {short_dollars(levy.exemption)}")
+      == (levy.mills > 0 and levy.exemption > 0)
+    expect rate.contains("plus {short_dollars(levy.flat)} for")
+      == (levy.mills > 0 and levy.flat > 0)
+    expect (rate == "Each home pays {short_dollars(levy.flat)}.") == (levy.mills == 0)
+
+    areas = numbers(area_count).filter(area => county.is_covered(area, district_of(tax)))
+    expect between(page, "It covers: ", "</p>")[0]
+        .split_text(" · ")
+        .map(name => Text(name))
+        .sorted()
+      == areas.map(area => "Area {area}")
+
+    traced = region.taxes[tax]
+    var expected: List<Text> = ["Total $100.00"]
+    for at, part in traced.divide(100) {
+      expected.push("Service {Int(traced.shares[at].service)} {dollars(part)} {percent(part, 100)}")
+    }
+
+    expect rows_in(page, "Where each $100 ends up").sorted() == expected.sorted()
+  }
+}
+
+// Whether a page's table has just these rows and their total. With no rows, there's no table.
+fn has_table(page: Str, caption: Str, entries: [(Text, Usd)]) -> Bool {
+  var expected = entries.map(((name, amount)) => "{name} {dollars(amount)}")
+  if not entries.is_empty() {
+    expected.push("Total {dollars(entries.sum(entry => entry.1))}")
+  }
+
+  rows_in(page, caption).sorted() == expected.sorted()
+}
+
+test "the funds' pages and the budgets' total count a transfer as a transfer, and not as spending" (
+  county: County,
+) {
+  files = site_of(county)
+  var all_spent = Usd(0), all_passed = Usd(0)
+  for fund, amounts in county.spending {
+    page = page_at(files, "funds/fund-{fund}.html")
+    spent = numbers(service_count).map(service => ("Service {service}", Usd(amounts[service])))
+    passed = numbers(fund_count).filter_map(to => ("Fund {to}", try county.passed(fund, to)))
+    got = numbers(fund_count).filter_map(from => ("Fund {from}", try county.passed(from, fund)))
+    expect has_table(page, "What it spends", spent)
+    expect has_table(page, "What it passes to other funds", passed)
+    expect has_table(page, "What it gets from other funds", got)
+    expect between(page, "<li>", "</li>").map(item => words_in(item))
+      == numbers(tax_count).filter(tax => county.taxes[tax].fund == fund).map(tax_name)
+
+    all_spent += spent.sum(entry => entry.1)
+    all_passed += passed.sum(entry => entry.1)
+  }
+
+  expect words_in(page_at(files, "how-it-works.html")).contains(
+    "spend {short_dollars(all_spent)}. They also pass {short_dollars(all_passed)} between"
+  )
+}
+
+test "a link to a tax, a fund, a line or a receipt has the heading of the page that it leads to" (
+  county: County,
+  threshold: Threshold,
+) {
+  files = site_of(county, threshold)
+  for path, contents in files {
+    if path == "index.html" or path == "style.css" { continue }
+    for link in between(between(contents, "<main>", "</main>")[0], "<a ", "</a>") {
+      expect heading_of(page_behind(files, link)) == link.cut('>').1
     }
   }
 }
