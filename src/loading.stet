@@ -1,5 +1,6 @@
 // Turns the volunteers' files into a Region, or says what's wrong with them.
 import ./budget { Budget, Fund, FundId, Service, ServiceId, Spending, Transfer }
+import ./meaning
 import ./money { Usd, dollars }
 import ./region { Area, AreaId, District, DistrictId, Home, Region }
 import ./sheet { Names, Problem, Row, Sheet }
@@ -18,6 +19,12 @@ type Loader {
   home_names: Names = Names.new(:homes),
   groups: Map<Text, Text> = Map(),
   pairs: Set<(Sheet, Text, Text)> = Set(),
+}
+  claim has_names(@area_names, @region.areas.map(area => area.name))
+
+spec fn has_names(names: Names, listed: [Text]) -> Bool {
+  names.keys().size == listed.size
+    and every at, name in listed { names.keys()[at] == sheet.key_of(name) }
 }
 
 pub fn load<E>(text_of: fn(Sheet) -> Text fails E) -> Region {
@@ -103,13 +110,25 @@ fn Loader.add_transfer(edit self, row: Row) {
 }
 
 fn Loader.covered_areas(self, row: Row) -> List<AreaId> {
-  positions = if row.required("covers") == "*" {
-    List.filled_by(@region.areas.size, at => at)
-  } else {
-    row.names("covers").map(name => @area_names.look_up(row, name))
+  claim if succeeds { meaning.are_areas_of(row, result, @region.areas) }
+
+  if row.required("covers") == "*" {
+    return List.filled_by(@region.areas.size, at => AreaId.at(@region.areas, at))
   }
 
-  Set.of(positions).map(at => AreaId.at(@region.areas, at))
+  names = row.names("covers")
+  var covered = Set<AreaId>()
+  for done, name in names {
+    invariant every id: AreaId {
+      covered.has(id)
+        == (Int(id) < @region.areas.size
+          and meaning.has_name(names[..done], @region.areas[id].name))
+    }
+
+    _ = covered.add(AreaId.at(@region.areas, @area_names.look_up(row, name)))
+  }
+
+  covered.keys()
 }
 
 fn Loader.add_tax(edit self, row: Row) {

@@ -84,6 +84,11 @@ pub fn Row.required(self, column: Str) -> Text {
 
 // Reads a cell of names with semicolons between them.
 pub fn Row.names(self, column: Str) -> List<Text> {
+  claim if succeeds {
+    parts = @text_or_blank(column).parts(';')
+    result.size == parts.size and every at, part in parts { result[at] == unicode.trim(part) }
+  }
+
   names = @required(column).split(';').map(name => Text(unicode.trim(name)))
   if names.has("") {
     fail @problem("\"{column}\" has a semicolon with no name beside it")
@@ -106,13 +111,22 @@ pub fn Row.mills(self, column: Str) -> Mills {
 
 // The names that one file defines, which others refer to. Capitals and spacing don't matter.
 pub type Names { sheet: Sheet, positions: Map<Text, Int> }
+  claim every at, entry in @positions.entry_list() { entry.value == at }
 
 pub fn key_of(name: Str) -> Text { unicode.name_key(name.words().list().join(" ")) }
+
+pub spec fn Names.keys(self) -> [Text] { @positions.entry_list().map(entry => entry.key) }
 
 pub fn Names.new(sheet: Sheet) -> Names { Names { sheet, positions: Map() } }
 
 // Gives the name in a row's column the next position, and returns that name.
 pub fn Names.define(edit self, row: Row, column: Str) -> Text {
+  claim if succeeds {
+    result == row.text_or_blank(column) and @keys() == (old self).keys() + [key_of(result)]
+  }
+
+  claim if fails { @keys() == (old self).keys() }
+
   name = row.required(column)
   if @find(name) is not none { fail row.problem("\"{name}\" is listed twice") }
   next = @positions.size
@@ -120,7 +134,12 @@ pub fn Names.define(edit self, row: Row, column: Str) -> Text {
   name
 }
 
-pub fn Names.find(self, name: Str) -> Int? { @positions.get(key_of(name)) }
+pub fn Names.find(self, name: Str) -> Int? {
+  claim if result is some(at) { 0 <= at < @keys().size }
+  claim every at, key in @keys() { (result == at) == (key == key_of(name)) }
+
+  @positions.get(key_of(name))
+}
 
 // Returns the position of a name that a row refers to.
 pub fn Names.look_up(self, row: Row, name: Str) -> Int {

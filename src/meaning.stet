@@ -1,0 +1,19 @@
+// What the volunteers' rows mean, in README.md's terms. The loader's claims are stated with these.
+import ./region { Area, AreaId }
+import ./sheet { Row, key_of }
+
+pub spec fn has_name(names: [Text], name: Str) -> Bool {
+  any listed in names { key_of(listed) == key_of(name) }
+}
+
+pub spec fn covers(row: Row, area: Area) -> Bool {
+  row.text_or_blank("covers") == "*"
+    or (row.names("covers") returns names and has_name(names, area.name))
+}
+
+// Whether `covered` has each area that a district's row covers, and no other.
+pub spec fn are_areas_of(row: Row, covered: [AreaId], areas: [Area]) -> Bool {
+  every id: AreaId {
+    covered.has(id) == (Int(id) < areas.size and covers(row, areas[Int(id)]))
+  }
+}
