@@ -21,6 +21,11 @@ type Loader {
   pairs: Set<(Sheet, Text, Text)> = Set(),
 }
   claim has_names(@area_names, @region.areas.map(area => area.name))
+  claim has_names(@service_names, @region.budget.services.map(service => service.name))
+  claim every key, group in @groups { key == sheet.key_of(group) }
+  claim every service in @region.budget.services {
+    @groups.get(sheet.key_of(service.group)) == service.group
+  }
 
 spec fn has_names(names: Names, listed: [Text]) -> Bool {
   names.keys().size == listed.size
@@ -53,12 +58,9 @@ fn Loader.add_row(edit self, file: Sheet, row: Row) {
   about = row.text_or_blank("about")
   match file {
     :services => {
+      group = @group_named(row.required("group"))
       name = @service_names.define(row, "service")
-      @region.budget.services.push(Service {
-        name,
-        group: @group_named(row.required("group")),
-        about,
-      })
+      @region.budget.services.push(Service { name, group, about })
     }
     :funds => @region.budget.funds.push(Fund { name: @fund_names.define(row, "fund"), about })
     :spending => @add_spending(row)
@@ -157,24 +159,44 @@ fn Loader.add_tax(edit self, row: Row) {
   @region.taxes.push(traced)
 }
 
-// A purpose is a service, or else a whole group. If a name is both, the service is the narrower.
 fn Loader.earmark_in(self, row: Row) -> Earmark {
+  claim if succeeds {
+    row.names("earmark") returns purposes
+      and result.purposes == purposes
+      and meaning.are_services_for(purposes, result.services, @region.budget.services)
+  }
+
   purposes = row.names("earmark")
   var services = List<ServiceId>()
-  for purpose in purposes {
-    if @service_names.find(purpose) is some(at) {
-      services.push(ServiceId.at(@region.budget.services, at))
-      continue
-    }
+  for done, purpose in purposes {
+    invariant meaning.are_services_for(purposes[..done], services, @region.budget.services)
 
-    group = @groups.get(sheet.key_of(purpose))
-      else fail row.problem("\"{purpose}\" isn't a service or a group in services.csv")
-    for id: ServiceId, service in @region.budget.services {
-      if service.group == group { services.push(id) }
-    }
+    services.append(@services_for(row, purpose))
   }
 
   Earmark { purposes, services }
+}
+
+// A purpose is a service, or else a whole group. If a name is both, the service is the narrower.
+fn Loader.services_for(self, row: Row, purpose: Str) -> List<ServiceId> {
+  claim if succeeds {
+    services = @region.budget.services
+    every id: ServiceId {
+      result.has(id)
+        == (Int(id) < services.size and meaning.is_for(purpose, services[Int(id)], services))
+    }
+  }
+
+  if @service_names.find(purpose) is some(at) { return [ServiceId.at(@region.budget.services, at)] }
+
+  group = @groups.get(sheet.key_of(purpose))
+    else fail row.problem("\"{purpose}\" isn't a service or a group in services.csv")
+  var members = List<ServiceId>()
+  for id: ServiceId, service in @region.budget.services {
+    if service.group == group { members.push(id) }
+  }
+
+  members
 }
 
 // Returns the mistakes that only show once all of a file has been read.
