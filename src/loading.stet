@@ -22,6 +22,8 @@ type Loader {
 }
   claim has_names(@area_names, @region.areas.map(area => area.name))
   claim has_names(@service_names, @region.budget.services.map(service => service.name))
+  claim has_names(@fund_names, @region.budget.funds.map(fund => fund.name))
+  claim has_names(@district_names, @region.districts.map(district => district.name))
   claim every key, group in @groups { key == sheet.key_of(group) }
   claim every service in @region.budget.services {
     @groups.get(sheet.key_of(service.group)) == service.group
@@ -66,10 +68,7 @@ fn Loader.add_row(edit self, file: Sheet, row: Row) {
     :spending => @add_spending(row)
     :transfers => @add_transfer(row)
     :areas => @region.areas.push(Area { name: @area_names.define(row, "area"), about })
-    :districts => {
-      name = @district_names.define(row, "district")
-      @region.districts.push(District { name, areas: @covered_areas(row), about })
-    }
+    :districts => @add_district(row)
     :taxes => @add_tax(row)
     :homes => {
       name = @home_names.define(row, "home")
@@ -111,6 +110,18 @@ fn Loader.add_transfer(edit self, row: Row) {
   @region.budget.funds[from].transfers.push(Transfer { to, amount: row.amount("amount") })
 }
 
+fn Loader.add_district(edit self, row: Row) {
+  claim if succeeds {
+    @region.districts.last() is some(district)
+      and @region.districts == old @region.districts + [district]
+      and meaning.is_district_of(row, district, @region.areas)
+  }
+
+  areas = @covered_areas(row)
+  name = @district_names.define(row, "district")
+  @region.districts.push(District { name, areas, about: row.text_or_blank("about") })
+}
+
 fn Loader.covered_areas(self, row: Row) -> List<AreaId> {
   claim if succeeds { meaning.are_areas_of(row, result, @region.areas) }
 
@@ -134,6 +145,12 @@ fn Loader.covered_areas(self, row: Row) -> List<AreaId> {
 }
 
 fn Loader.add_tax(edit self, row: Row) {
+  claim if succeeds {
+    @region.taxes.last() is some(traced)
+      and identical(@region.taxes, old @region.taxes + [traced])
+      and meaning.is_tax_of(row, traced.tax, @region.districts, @region.budget)
+  }
+
   district = @district_names.look_up(row, row.required("district"))
   @note_pair(:taxes, row, "district", "tax")
   if not row.has("mills") and not row.has("flat") {

@@ -1,7 +1,9 @@
 // What the volunteers' rows mean, in README.md's terms. The loader's claims are stated with these.
-import ./budget { Service, ServiceId }
-import ./region { Area, AreaId }
+import ./budget { Budget, Service, ServiceId }
+import ./money { Amount }
+import ./region { Area, AreaId, District, Region }
 import ./sheet { Row, key_of }
+import ./tax { Tax }
 
 pub spec fn has_name(names: [Text], name: Str) -> Bool {
   any listed in names { key_of(listed) == key_of(name) }
@@ -35,4 +37,42 @@ pub spec fn are_services_for(purposes: [Text], allowed: [ServiceId], services: [
       == (Int(id) < services.size
         and any purpose in purposes { is_for(purpose, services[Int(id)], services) })
   }
+}
+
+pub spec fn is_district_of(row: Row, district: District, areas: [Area]) -> Bool {
+  district.name == row.text_or_blank("district") and are_areas_of(row, district.areas, areas)
+}
+
+// A blank cell counts as 0.
+spec fn is_amount_of(row: Row, column: Str, amount: Amount) -> Bool {
+  if row.has(column) {
+    money.parse_amount(row.text_or_blank(column)) == amount
+  } else {
+    amount == 0
+  }
+}
+
+spec fn has_rate_of(row: Row, levied: Tax) -> Bool {
+  is_amount_of(row, "exemption", levied.exemption)
+    and is_amount_of(row, "flat", levied.flat)
+    and if row.has("mills") {
+      money.parse_mills(row.text_or_blank("mills")) == levied.mills
+    } else {
+      levied.mills == 0
+    }
+}
+
+spec fn has_earmark_of(row: Row, levied: Tax, services: [Service]) -> Bool {
+  earmark = levied.earmark else return not row.has("earmark")
+  row.names("earmark") returns purposes and are_services_for(purposes, earmark.services, services)
+}
+
+pub spec fn is_tax_of(row: Row, levied: Tax, districts: [District], budget: Budget) -> Bool {
+  district = districts.get(Int(levied.district)) else return false
+  fund = budget.funds.get(Int(levied.fund)) else return false
+  levied.name == row.text_or_blank("tax")
+    and key_of(district.name) == key_of(row.text_or_blank("district"))
+    and key_of(fund.name) == key_of(row.text_or_blank("fund"))
+    and has_rate_of(row, levied)
+    and has_earmark_of(row, levied, budget.services)
 }
