@@ -1,6 +1,6 @@
 // Turns the volunteers' files into a Region, or says what's wrong with them.
 import ./budget { Budget, Fund, FundId, Service, ServiceId, Spending, Transfer }
-import ./meaning
+import ./meaning { has_districts, has_taxes }
 import ./money { Usd, dollars }
 import ./region { Area, AreaId, District, DistrictId, Home, Region }
 import ./sheet { Names, Problem, Row, Sheet }
@@ -20,10 +20,13 @@ type Loader {
   groups: Map<Text, Text> = Map(),
   pairs: Set<(Sheet, Text, Text)> = Set(),
 }
+  // A name that's looked up leads to the thing of that name.
   claim has_names(@area_names, @region.areas.map(area => area.name))
   claim has_names(@service_names, @region.budget.services.map(service => service.name))
   claim has_names(@fund_names, @region.budget.funds.map(fund => fund.name))
   claim has_names(@district_names, @region.districts.map(district => district.name))
+
+  // A group has just one spelling.
   claim every key, group in @groups { key == sheet.key_of(group) }
   claim every service in @region.budget.services {
     @groups.get(sheet.key_of(service.group)) == service.group
@@ -34,17 +37,53 @@ spec fn has_names(names: Names, listed: [Text]) -> Bool {
     and every at, name in listed { names.keys()[at] == sheet.key_of(name) }
 }
 
+// Whether reading a file has left alone what belongs to the others.
+spec fn only_changes(file: Sheet, before: Region, after: Region) -> Bool {
+  (file is :services | :funds | :spending | :transfers or after.budget == before.budget)
+    and (file is :areas or after.areas == before.areas)
+    and (file is :districts or after.districts == before.districts)
+    and (file is :taxes or identical(after.taxes, before.taxes))
+}
+
+spec fn has_read_districts(region: Region) -> Bool {
+  any sheet.rows_of(file, _) returned rows { file is :districts and has_districts(region, rows) }
+}
+
+spec fn has_read_taxes(region: Region) -> Bool {
+  any sheet.rows_of(file, _) returned rows { file is :taxes and has_taxes(region, rows) }
+}
+
 pub fn load<E>(text_of: fn(Sheet) -> Text fails E) -> Region {
+  claim if succeeds { has_read_districts(result) and has_read_taxes(result) }
+
   var loader = Loader {}
-  for file in Sheet.all { loader.add_sheet(file, text_of(file)) }
+  for done, file in Sheet.all {
+    invariant if done <= Int(Sheet.districts) { loader.region.districts.is_empty() }
+    invariant if done > Int(Sheet.districts) { has_read_districts(loader.region) }
+    invariant if done <= Int(Sheet.taxes) { loader.region.taxes.is_empty() }
+    invariant if done > Int(Sheet.taxes) { has_read_taxes(loader.region) }
+
+    text = text_of(file)
+    rows = sheet.rows_of(file, text) catch problem { fail Invalid { problems: [problem] } }
+    loader.add_rows(file, rows)
+  }
+
   take loader.region
 }
 
-fn Loader.add_sheet(edit self, file: Sheet, text: Str) {
-  rows = sheet.rows_of(file, text) catch problem { fail Invalid { problems: [problem] } }
+fn Loader.add_rows(edit self, file: Sheet, rows: [Row]) {
+  proved require if file is :districts { @region.districts.is_empty() }
+  proved require if file is :taxes { @region.taxes.is_empty() }
+  claim if succeeds and file is :districts { has_districts(@region, rows) }
+  claim if succeeds and file is :taxes { has_taxes(@region, rows) }
+  claim only_changes(file, old @region, @region)
 
   var problems = List<Problem>()
-  for row in rows {
+  for done, row in rows {
+    invariant if problems.is_empty() and file is :districts { has_districts(@region, rows[..done]) }
+    invariant if problems.is_empty() and file is :taxes { has_taxes(@region, rows[..done]) }
+    invariant only_changes(file, old @region, @region)
+
     @add_row(file, row) catch problem { problems.push(problem) }
   }
 

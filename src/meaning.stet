@@ -76,3 +76,16 @@ pub spec fn is_tax_of(row: Row, levied: Tax, districts: [District], budget: Budg
     and has_rate_of(row, levied)
     and has_earmark_of(row, levied, budget.services)
 }
+
+// Whether the region has a district for each of these rows, in order, and no other.
+pub spec fn has_districts(region: Region, rows: [Row]) -> Bool {
+  region.districts.size == rows.size
+    and every at, district in region.districts { is_district_of(rows[at], district, region.areas) }
+}
+
+// Whether the region has a tax for each of these rows, in order, and no other.
+pub spec fn has_taxes(region: Region, rows: [Row]) -> Bool {
+  region.taxes.size == rows.size and every at, traced in region.taxes {
+    is_tax_of(rows[at], traced.tax, region.districts, region.budget)
+  }
+}
