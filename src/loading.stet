@@ -55,6 +55,7 @@ spec fn has_read_taxes(region: Region) -> Bool {
 
 pub fn load<E>(text_of: fn(Sheet) -> Text fails E) -> Region {
   claim if succeeds { has_read_districts(result) and has_read_taxes(result) }
+  claim if succeeds { sheet.rows_of never failed and Loader.add_rows never failed }
 
   var loader = Loader {}
   for done, file in Sheet.all {
@@ -78,11 +79,22 @@ fn Loader.add_rows(edit self, file: Sheet, rows: [Row]) {
   claim if succeeds and file is :taxes { has_taxes(@region, rows) }
   claim only_changes(file, old @region, @region)
 
+  // A mistake that was found in a row or in the whole file is never passed over.
+  claim if succeeds {
+    Loader.add_row never failed and Loader.add_row.calls.size == rows.size
+  }
+
+  claim if succeeds {
+    any Loader.problems_after(_, _) returned messages { messages.is_empty() }
+  }
+
   var problems = List<Problem>()
   for done, row in rows {
     invariant if problems.is_empty() and file is :districts { has_districts(@region, rows[..done]) }
     invariant if problems.is_empty() and file is :taxes { has_taxes(@region, rows[..done]) }
     invariant only_changes(file, old @region, @region)
+    invariant if problems.is_empty() { Loader.add_row never failed }
+    invariant Loader.add_row.calls.size == done
 
     @add_row(file, row) catch problem { problems.push(problem) }
   }

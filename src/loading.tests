@@ -90,7 +90,44 @@ test "every bad row of a file is reported" {
     """
 }
 
+// Each row would be valid, if it had a name or a number in place of its question mark.
+const rows_with_a_hole: List<(Sheet, Text)> = [
+  (:spending, "?,Fire,1"),
+  (:spending, "Library,?,1"),
+  (:spending, "Library,Fire,?"),
+  (:transfers, "?,General,1"),
+  (:transfers, "Library,?,1"),
+  (:transfers, "Library,General,?"),
+  (:districts, "Port,?"),
+  (:districts, "Port,Town;Farms;?"),
+  (:taxes, "?,New,1,General,"),
+  (:taxes, "City,New,?,General,"),
+  (:taxes, "City,New,1,?,"),
+  (:taxes, "City,New,1,General,Fire;Police;?"),
+  (:homes, "Hut,?"),
+]
+
+test "a name or a number that's missing or wrong is reported at its line" {
+  (file, row) = each(rows_with_a_hole)
+  line = small_county(file).lines().size + 1
+  expect load_with([(file, row.replace("?", each("", "Nobody", "-1", "1O")))]) fails Invalid(e)
+    and e.problems.map(problem => (problem.sheet, problem.line)) == [(file, some(line))]
+}
+
+test "an optional cell that's wrong isn't taken to be blank" {
+  cells = each("4%,,85", "1,lots,", "1,,-5")
+  taxes = "district,tax,fund,earmark,mills,exemption,flat\nCity,Levy,General,,{cells}\n"
+  expect load(file => if file == :taxes { taxes } else { small_county(file) }) fails Invalid {
+    problems: [Problem { sheet: :taxes, line: 2, .. }],
+  }
+}
+
 test "nothing can be entered twice" {
+  expect problems_with(:services, "fire,Roads\n") == `services.csv:5: "fire" is listed twice`
+  expect problems_with(:funds, "General\n") == `funds.csv:4: "General" is listed twice`
+  expect problems_with(:areas, "Town\n") == `areas.csv:4: "Town" is listed twice`
+  expect problems_with(:homes, "House,1\n") == `homes.csv:3: "House" is listed twice`
+  expect problems_with(:spending, "General,FIRE,20\n").contains("an earlier row")
   expect problems_with(:transfers, "general,Library,20\n")
     == `transfers.csv:3: an earlier row also has from "general" and to "Library"`
   expect problems_with(:spending, "General,Fire,20\n").contains("an earlier row")

@@ -12,6 +12,10 @@ import ./region { AreaId, Region }
 import ./sheet { Sheet }
 import ./site
 
+// Nothing is written until the figures have been loaded, and then only by replacing the site.
+claim before publish.replace_site(_, _) { loading.load returned _ }
+claim never uses files except [files.read, publish.replace_site]
+
 // Builds static pages that show where a household's local taxes end up.
 data Options { command: Command }
 
@@ -68,6 +72,8 @@ fn build(region: Region, folder: Path, options: Build) {
 }
 
 fn run(command: Command) {
+  claim if command is :check(_) { publish.replace_site never called }
+
   match command {
     :check(data) => print_bills(read_region(data.path()))
     :build(data, folder, options) => build(read_region(data.path()), folder.path(), options)

@@ -36,6 +36,18 @@ test "mistakes in the data exit with 1" with scenarios {
   })
 }
 
+test "check prints a bill for each home in each area" with scenarios {
+  with_tool(() => {
+    write_file("data/homes.csv", "home,value\nHouse,200000\nHut,1000\n")
+    expect run_command("check data").stdout.lines() == [
+      "Town, House: $1,400.00",
+      "Town, Hut: $7.00",
+      "Farms, House: $1,000.00",
+      "Farms, Hut: $5.00",
+    ]
+  })
+}
+
 test "a missing file or a wrong command exits with 2" with scenarios {
   with_tool(() => {
     remove_file("data/transfers.csv")
@@ -60,6 +72,15 @@ test "build writes the site, with the title and the folding that are asked for" 
     expect run_command("build data site --title Alder --fold-below 25").exit_code == 0
     expect town_receipt().contains("Alder") and town_receipt().contains("Everything else")
     expect run_command("build data site --fold-below 101").exit_code == 2
+  })
+}
+
+test "build saves each page just as it was made" with scenarios {
+  with_tool(() => {
+    expect run_command("build data site --title Alder --fold-below 25").exit_code == 0
+    site.generate(loading.load(file => small_county(file)), "Alder", 25, (path, contents) => {
+      expect read_file("site/{path}") == contents
+    })
   })
 }
 

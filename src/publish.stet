@@ -45,6 +45,11 @@ pub fn replace_site(
   fill: fn(fn(Str, Str) fails error.Error) fails error.Error,
 ) -> Int {
   claim before file_trees.save_tree_with(target, _, _) { foreign_file_in(target) returned none }
+  claim never uses files except [
+    files.read,
+    file_trees.save_tree_with,
+    file_trees.TreeWriter.add_file,
+  ]
 
   if foreign_file_in(folder) is some(file) { fail Occupied { file } }
 

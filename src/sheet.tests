@@ -25,6 +25,11 @@ test "the columns have to be the right ones" {
     == `homes.csv: there's an unknown column "valeu". The columns are home, value, notes`
 }
 
+test "a column that's there twice, or a row that's short of cells, is refused" {
+  expect problem_in_homes("home,value,Value\nFlat,1,2\n").starts_with("homes.csv:1: ")
+  expect problem_in_homes("home,value,notes\nFlat,1\n").starts_with("homes.csv:2: ")
+}
+
 test "an amount that was split at its comma is refused" {
   expect problem_in_homes("home,value\nFlat,90,000\n").starts_with("homes.csv:2: ")
   expect problem_in_homes("home,value,\nFlat,90,000\n") == `homes.csv:2: "000" is under no heading`
