@@ -13,7 +13,11 @@ pub type Bill { pub readonly charges: List<Charge>, pub readonly payments: List<
   claim @payments.sum(payment => payment.amount) == @charges.sum(charge => charge.amount)
   claim every payment in @payments { payment.amount > 0 }
 
-pub fn Bill.total(self) -> Usd { @charges.sum(charge => charge.amount) }
+pub fn Bill.total(self) -> Usd {
+  claim result == @payments.sum(payment => payment.amount)
+
+  @charges.sum(charge => charge.amount)
+}
 
 // Whether there's such a tax, and its district covers the area.
 pub spec fn is_levied_in(region: Region, id: TaxId, area: AreaId) -> Bool {

@@ -6,7 +6,12 @@ import ./money { Usd }
 
 pub data Line { label: Label, payments: List<Payment> }
 
-pub fn Line.amount(self) -> Usd { @payments.sum(payment => payment.amount) }
+// The pages show this amount, and a Receipt's claims are about `amount_of`.
+pub fn Line.amount(self) -> Usd {
+  claim result == amount_of(self)
+
+  @payments.sum(payment => payment.amount)
+}
 
 pub data Item { service: ServiceId, amount: Usd, payments: List<Payment> }
 

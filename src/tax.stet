@@ -79,5 +79,11 @@ pub fn TracedTax.divide(self, amount: Usd) -> List<Usd> {
   claim result.sum() == amount
   claim every part in result { part >= 0 }
 
+  // Rounding moves less than a cent to or from any service.
+  claim every at, share in @shares {
+    whole = @shares.map(each => each.weight).sum()
+    (result[at].units * whole - amount.units * share.weight).abs() < whole
+  }
+
   amount.split_by_weights(@shares.map(share => share.weight)) else panic("weights are positive")
 }
