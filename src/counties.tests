@@ -1,7 +1,8 @@
 // Generated counties, as the files that volunteers would write. Each is valid, and says for itself
 // what its files mean, so that tests can follow it from the files to the pages.
-import ./fixtures { FundNumber, ServiceNumber, fund_count, service_count }
-import ./money { Amount, Mills, Usd }
+import random { Rng }
+import ./fixtures { fund_count, service_count }
+import ./money { Amount, Mills, Rate, Usd }
 import ./sheet { Sheet }
 
 pub const area_count = 5
@@ -14,23 +15,64 @@ const group_count = 3
 
 pub type AreaNumber = Int where 0 <= it < area_count
 pub type HomeNumber = Int where 0 <= it < home_count
-type GroupNumber = Int where 0 <= it < group_count
-type Covers = List<AreaNumber> where 1 <= it.size <= 8
-pub type Purpose = service(ServiceNumber) | group(GroupNumber)
-type Purposes = List<Purpose> where it.size <= 6
+pub type Purpose = service(Int) | group(Int)
 
-// Every fund spends on every service, and more than it can be passed, so any tax can be followed.
-type Spent = Usd where 100 <= it <= 1_000_000
-type Passed = Usd where 0 <= it <= 100
-
-pub data Levy { fund: FundNumber, mills: Mills, exemption: Amount, flat: Amount, earmark: Purposes }
+pub data Levy { fund: Int, mills: Mills, exemption: Amount, flat: Amount, earmark: List<Purpose> }
 
 pub data County {
-  spending: [[Spent; service_count]; fund_count],
-  transfers: [[Passed?; fund_count]; fund_count],
-  covers: [Covers; district_count],  // District 0 covers every area, whatever this says.
-  taxes: [Levy; tax_count],
-  homes: [Amount; home_count],
+  spending: List<List<Usd>>,    // by fund, and then by service
+  transfers: List<List<Usd?>>,  // by the fund that pays, and then by the one that's paid
+  covers: List<List<Int>>,      // by district. The first covers every area, whatever this says.
+  taxes: List<Levy>,
+  homes: List<Amount>,
+}
+
+// A County is too large to be a test's parameter: its lists would come out nearly empty.
+//
+// Every fund spends on every service, and more than it can be passed, so any tax can be followed.
+pub fn generate(seed: u32) -> County {
+  var rng = random.new(seed)
+  County {
+    spending: List.filled_by(
+      fund_count,
+      _ => List.filled_by(service_count, _ => 100 + some_amount(edit rng, 8)),
+    ),
+    transfers: List.filled_by(fund_count, _ => List.filled_by(fund_count, _ => if rng.chance(0.4) {
+      some(Usd(some_amount(edit rng, 4)))
+    } else {
+      none
+    })),
+    covers: List.filled_by(
+      district_count,
+      _ => List.filled_by(rng.between(1, 6), _ => rng.below(area_count)),
+    ),
+    taxes: List.filled_by(tax_count, _ => some_levy(edit rng)),
+    homes: List.filled_by(home_count, _ => some_amount(edit rng, 14)),
+  }
+}
+
+// Returns a number of up to this many digits. Short ones are as likely as long ones.
+fn some_number(edit rng: Rng, max_digits: Int) -> Int {
+  rng.below(Int(10).pow(rng.between(0, max_digits)))
+}
+
+fn some_amount(edit rng: Rng, max_digits: Int) -> Amount {
+  Amount(Usd(0.01) * some_number(edit rng, max_digits))
+}
+
+fn some_levy(edit rng: Rng) -> Levy {
+  purpose_count = if rng.chance(0.4) { 0 } else { rng.between(1, 5) }
+  Levy {
+    fund: rng.below(fund_count),
+    mills: Mills(Rate(0.000001) * some_number(edit rng, 9)),
+    exemption: if rng.chance(0.5) { some_amount(edit rng, 9) } else { 0 },
+    flat: if rng.chance(0.5) { some_amount(edit rng, 6) } else { 0 },
+    earmark: List.filled_by(purpose_count, _ => if rng.chance(0.7) {
+      Purpose.service(rng.below(service_count))
+    } else {
+      Purpose.group(rng.below(group_count))
+    }),
+  }
 }
 
 // A district's taxes aren't next to each other in their file.
@@ -41,11 +83,11 @@ pub fn group_of(service: Int) -> Int { service % group_count }
 pub fn numbers(count: Int) -> List<Int> { List.filled_by(count, n => n) }
 
 pub fn County.is_covered(self, area: Int, district: Int) -> Bool {
-  district == 0 or @covers[district].any(covered => covered == area)
+  district == 0 or @covers[district].has(area)
 }
 
 pub fn County.passed(self, from: Int, to: Int) -> Usd? {
-  if from == to { none } else { Usd(try @transfers[from][to]) }
+  if from == to { none } else { @transfers[from][to] }
 }
 
 pub fn Levy.may_pay_for(self, service: Int) -> Bool {

@@ -1,5 +1,5 @@
 import tasks
-import ./counties { County, district_of, group_of, numbers }
+import ./counties { district_of, group_of, numbers }
 import ./fixtures { small_county }
 
 // Loads the small county with rows added to some of its files.
@@ -52,7 +52,8 @@ test "a list is read to its end, however long it is" {
     == names[1..]
 }
 
-test "districts, taxes and homes are loaded as they were entered" (county: County) {
+test "districts, taxes and homes are loaded as they were entered" (seed: u32) {
+  county = counties.generate(seed)
   region = load(file => county.text_of(file))
   expect region.districts.size == county.covers.size and region.taxes.size == county.taxes.size
   expect region.homes.map(home => home.value) == county.homes
@@ -70,14 +71,15 @@ test "districts, taxes and homes are loaded as they were entered" (county: Count
   }
 }
 
-test "a budget is loaded as it was entered, with each transfer once" (county: County) {
+test "a budget is loaded as it was entered, with each transfer once" (seed: u32) {
+  county = counties.generate(seed)
   budget = load(file => county.text_of(file)).budget
   expect budget.services.map(service => service.group)
     == numbers(fixtures.service_count).map(n => "Group {group_of(n)}")
   expect budget.funds.size == county.spending.size
   for n, fund in budget.funds {
     expect fund.spending.map(item => (Int(item.service), Usd(item.amount)))
-      == numbers(fixtures.service_count).map(service => (service, Usd(county.spending[n][service])))
+      == numbers(fixtures.service_count).map(service => (service, county.spending[n][service]))
     expect fund.transfers.map(transfer => (Int(transfer.to), Usd(transfer.amount)))
       == numbers(fixtures.fund_count).filter_map(to => (to, try county.passed(n, to)))
   }

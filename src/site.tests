@@ -220,8 +220,9 @@ fn bill_in(county: County, area: Int, value: Usd) -> Usd {
 }
 
 test "the front page has each area's own districts and bills, and links to its receipts" (
-  county: County,
+  seed: u32,
 ) {
+  county = counties.generate(seed)
   files = site_of(county)
   sections = between(page_at(files, "index.html"), "<section>", "</section>")
   expect sections.size == area_count
@@ -279,8 +280,9 @@ fn repeat_working(words: [Str]) -> Usd {
 }
 
 test "a receipt has just its area's taxes, and repeating each working gives that tax's charge" (
-  county: County,
+  seed: u32,
 ) {
+  county = counties.generate(seed)
   files = site_of(county)
   for area in 0..area_count {
     for home, value in county.homes {
@@ -332,11 +334,12 @@ fn payments_on(page: Str, county: County, value: Usd) -> List<Paid> {
 }
 
 test "a receipt's lines and their pages spend each tax once, and only on what it's for" (
-  county: County,
+  seed: u32,
   area: counties.AreaNumber,
   home: counties.HomeNumber,
   threshold: Threshold,
 ) {
+  county = counties.generate(seed)
   files = site_of(county, threshold)
   value = county.homes[home]
   total = bill_in(county, area, value)
@@ -369,7 +372,8 @@ test "a receipt's lines and their pages spend each tax once, and only on what it
       .sorted()
 }
 
-test "each tax's page has its own rate, fund, earmark, services and areas" (county: County) {
+test "each tax's page has its own rate, fund, earmark, services and areas" (seed: u32) {
+  county = counties.generate(seed)
   files = site_of(county)
   region = loading.load(file => county.text_of(file))
   for tax, levy in county.taxes {
@@ -416,13 +420,14 @@ fn has_table(page: Str, caption: Str, entries: [(Text, Usd)]) -> Bool {
 }
 
 test "the funds' pages and the budgets' total count a transfer as a transfer, and not as spending" (
-  county: County,
+  seed: u32,
 ) {
+  county = counties.generate(seed)
   files = site_of(county)
   var all_spent = Usd(0), all_passed = Usd(0)
   for fund, amounts in county.spending {
     page = page_at(files, "funds/fund-{fund}.html")
-    spent = numbers(service_count).map(service => ("Service {service}", Usd(amounts[service])))
+    spent = numbers(service_count).map(service => ("Service {service}", amounts[service]))
     passed = numbers(fund_count).filter_map(to => ("Fund {to}", try county.passed(fund, to)))
     got = numbers(fund_count).filter_map(from => ("Fund {from}", try county.passed(from, fund)))
     expect has_table(page, "What it spends", spent)
@@ -441,9 +446,10 @@ test "the funds' pages and the budgets' total count a transfer as a transfer, an
 }
 
 test "a link to a tax, a fund, a line or a receipt has the heading of the page that it leads to" (
-  county: County,
+  seed: u32,
   threshold: Threshold,
 ) {
+  county = counties.generate(seed)
   files = site_of(county, threshold)
   for path, contents in files {
     if path == "index.html" or path == "style.css" { continue }
