@@ -165,6 +165,23 @@ test "what would leave a tax off a receipt is refused" {
   }) fails Invalid { problems: [Problem { message: `no district covers "Farms"`, .. }] }
 }
 
+test "every area with no district, and every district with no tax, is reported" {
+  expect load(file => match file {
+    :areas => "area\nA\nB\nC\nD\nE\n"
+    :districts => "district,covers\nCity,B;D\n"
+    else => small_county(file)
+  }) fails Invalid(areas)
+    and areas.problems.map(p => p.message)
+      == ["A", "C", "E"].map(name => "no district covers \"{name}\"")
+
+  expect load(file => if file == :districts {
+    "district,covers\nPort,*\nCounty,*\nCity,*\nPark,*\n"
+  } else {
+    small_county(file)
+  }) fails Invalid(districts)
+    and districts.problems.map(p => p.message) == [`"Port" has no tax`, `"Park" has no tax`]
+}
+
 test "a name that a list would take for something else is refused" {
   expect problems_with(:areas, "town;Farms\n")
     == `areas.csv: "town;Farms" would be taken for several names. Rename it`

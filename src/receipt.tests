@@ -20,6 +20,11 @@ test "what's still tiny goes on the last line, even if that's not the smallest" 
     == ["Service 0 86.00", "Service 1 6.00", "Everything else 8.00"]
 }
 
+test "a group that's no longer tiny keeps its line, while the rest go on the last one" {
+  expect lines_for([3, 3, 3, 89, 1, 1], 5)
+    == ["Service 3 89.00", "Safety 9.00", "Everything else 2.00"]
+}
+
 test "one tiny item keeps its name" {
   expect lines_for([99, 0, 0, 1], 5) == ["Service 0 99.00", "Service 3 1.00"]
   expect lines_for([98, 0, 0, 1, 1], 5) == ["Service 0 98.00", "Culture 2.00"]

@@ -18,6 +18,13 @@ test "a file is read as a spreadsheet saves it" {
   expect rows[0].required("home") == "Café" and rows[0].amount("value") == 1500
 }
 
+test "a file is read to its end, past blank rows, with or without a last line break" {
+  (gap, ending) = (each("\n", "\n\n", "\r\n , \r\n"), each("", "\n"))
+  names = List.filled_by(3000, n => "H{n}")
+  text = "home,value\n{names.map(name => "{name},1").join(gap)}{ending}"
+  expect rows_of(:homes, text).map(row => row.text_or_blank("home")) == names
+}
+
 test "the columns have to be the right ones" {
   expect problem_in_homes("") == `homes.csv: the column "home" is missing`
   expect problem_in_homes("home\n") == `homes.csv: the column "value" is missing`
@@ -44,6 +51,15 @@ test "a bad cell is reported with its line" {
 test "names that differ only in capitals or spacing are the same" {
   expect problem_in_homes("home,value\nBig flat,1\nBIG  Flat,2\n")
     == `homes.csv:3: "BIG  Flat" is listed twice`
+}
+
+test "accented capitals don't matter either, but accents do, and so does all of a long name" {
+  expect key_of("ÉCOLE") == key_of("école") and key_of("e\u{301}cole") == key_of("école")
+  expect key_of("école") != key_of("ecole")
+  expect key_of("Ward 1 1") != key_of("Ward 11")
+
+  long = "Consolidated ".repeat(40)
+  expect key_of("{long}East") != key_of("{long}West")
 }
 
 test "a list of names has no blank ones" {

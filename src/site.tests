@@ -1,5 +1,7 @@
 import ./counties { County, area_count, district_count, district_of, numbers, tax_count }
-import ./fixtures { AreaNumber, Levy, Row, fund_count, region_of, service_count, small_county }
+import ./fixtures {
+  AreaNumber, Levy, Row, RowAmount, fund_count, region_of, service_count, small_county,
+}
 import ./loading
 import ./money { Amount, Usd, dollars, percent, short_dollars }
 import ./region { Home }
@@ -46,6 +48,31 @@ test "a folded line names what's in it" {
   page = page_at(county_files(threshold: 25), "receipts/town/house/index.html")
   expect amounts_in(page, "What it buys") == [900, 500, 1400]
   expect page.contains("Everything else") and page.contains("Fire, Books")
+}
+
+test "a long folded line names its largest services, and counts the rest" {
+  rows: List<Row> = [6, 5, 4, 3, 2, 1].map(n => Row.spend(0, n - 1, RowAmount(Usd(n))))
+  region = generated_region(rows, [Levy { areas: [0], fund: 0, flat: 21 }], 0)
+  expect page_at(files_of(region, 100), "receipts/area-0/home/index.html")
+    .contains("Service 5, Service 4, Service 3, Service 2 and 2 more")
+}
+
+test "a line's bar is as long as its share of the bill, rounded up" {
+  page = page_at(county_files(), "receipts/town/house/index.html")
+  expect between(page, "width:", "%") == ["65", "22", "15"]
+}
+
+test "a line's page describes its service, and has a route to each fund that pays for it" {
+  files = files_of(loading.load(file => match file {
+    :services => "service,group,about\nPolice,Safety,\nFire,Safety,\nBooks,Culture,Two branches.\n"
+    :spending => small_county(file) + "General,Books,5\n"
+    else => small_county(file)
+  }))
+
+  page = page_at(files, "receipts/town/house/line-books.html")
+  expect page.contains("Two branches.")
+  expect between(page, "<li>", "</li>").map(route => words_in(route))
+    == ["General → Library → Books", "General → Books"]
 }
 
 fn without_tags(html: Str) -> Text { between(html, ">", "<").join("") }

@@ -6,3 +6,30 @@ example="$(dirname "$0")/../example"
 # 260,000 at 3.85, 0.92 and 6.275 mills, 285,000 at 0.41, 0.68 and 4.1 mills, and $85.
 "$PROGRAM" check "$example" > bills
 grep -qxF 'Millbrook Riverside, Typical house: $4,435.85' bills
+
+# A web server can read the pages, and a real .git folder or link in the site stops a build.
+umask 022
+"$PROGRAM" build "$example" site > /dev/null
+test -z "$(find site ! -perm -044)"
+
+refuses() {
+  status=0
+  "$PROGRAM" build "$example" site 2> errors || status=$?
+  test "$status" = 3
+  grep -qF "its folder has \"$1\"" errors
+}
+
+mkdir -p site/.git/refs
+echo mine > site/.git/refs/main
+refuses .git/refs/main
+grep -qx mine site/.git/refs/main
+rm -r site/.git
+
+ln -sf ../bills site/style.css
+refuses style.css
+test -L site/style.css
+
+rm site/style.css
+mkfifo site/style.css
+refuses style.css
+test -p site/style.css
