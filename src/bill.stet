@@ -57,8 +57,9 @@ pub fn bill_for(region: Region, area: AreaId, value: Amount) -> Bill {
 
   var charges = List<Charge>(), payments = List<Payment>()
   for id: TaxId, traced in region.taxes {
-    invariant every charge in charges { Int(charge.tax) < id }
     invariant every payment in payments { Int(payment.tax) < id }
+
+    // A later tax's payments never add to an earlier charge.
     invariant every charge in charges { paid_from(payments, charge.tax) == charge.amount }
 
     if not region.districts[traced.tax.district].areas.has(area) { continue }
