@@ -44,14 +44,30 @@ Copy example/, which is a made-up county, and edit its eight files. Save them as
 These are proved of the bills and receipts that the program works out, for any data that it loads:
 - A receipt's lines add up to its bill to the cent, and folding neither hides nor invents a payment.
 - Each tax on a bill is spent exactly once: its payments to services add up to what it charges.
-- An earmarked tax pays only for the services in its earmark.
+- An earmarked tax pays only for the services and groups that its row names.
 - A bill has each tax of the districts that cover its area once, at the amount described above, and
-  has no charge or payment from any other.
+  has no charge or payment from any other. A district covers just the areas that its row names.
+- There's one district for each row of districts.csv, and one tax for each row of taxes.csv, with
+  that row's district, fund, rate, exemption and flat amount.
 
-These are only tested:
-- Reading the files, including which areas a district covers and which services an earmark names.
+And these are proved of the commands:
+- If any row or file of the data is refused, nothing is written. `check` never writes.
+- A build writes nothing unless all that it found in the site's folder is a folder, or a plain file
+  on the last build's list.
+
+Those proofs start once a file has been split into cells, and stop at the amounts, before they're
+put on a page. These are only tested:
+- Splitting the files into cells, reading a number, and whether two spellings are the same name.
+- Loading the other six files, finding each kind of mistake, and accepting data that has none.
 - How much of a tax each service gets after transfers. That's compared with two models, and with the
   rule that following all of a budget's money gives each service exactly its budget.
-- Which items are folded, that the pages show the amounts that were worked out, and their links.
-- That a build leaves other people's files alone, and leaves the old site or the new one after a
-  crash, a power cut or a failing disk.
+- Which items are folded.
+- What the pages say, and their links. Generated counties are followed from their files to the front
+  page, the receipts, each charge's working, and the pages of lines, taxes and funds.
+- That a build finds everything in the site's folder, including links and hidden folders, that it
+  writes and reads its list of files correctly, and that it looks again just before it replaces
+  the folder.
+- That a build leaves the old site or the new one after a crash, a power cut or a failing disk.
+
+It isn't proved that the program never crashes. Overflow and indexes are checked as it runs, and a
+failed check stops it with exit code 101.
