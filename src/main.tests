@@ -107,6 +107,7 @@ test "the data can't be overwritten by the site" with scenarios {
 }
 
 test "whatever fails, the site is the old one or the new one" with scenarios {
+  set_time_limit(120s)
   with_tool(() => {
     expect run_command("build data site --title Old").exit_code == 0
     check_all_or_nothing("build data site --title New")
