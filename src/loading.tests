@@ -137,6 +137,20 @@ test "nothing can be entered twice" {
   expect problems_with(:districts, "City,Farms\n") == `districts.csv:4: "City" is listed twice`
 }
 
+test "a tax that's pasted in again, with a space or a mark that can't be seen, isn't charged twice" {
+  name = each("Park\u{a0}levy", "Park levy\u{200b}")
+  expect problems_with(:taxes, "City,Park levy,1,General,\nCity,{name},1,General,\n")
+    .starts_with("taxes.csv:5: an earlier row")
+}
+
+test "a no-break space in a service's group doesn't leave it out of that group's earmark" {
+  expect earmarked_services([
+    (:services, "Pool,Open air\nTrails,Open\u{a0}air\n"),
+    (:spending, "General,Pool,1\nGeneral,Trails,1\n"),
+    (:taxes, "City,New,1,General,Open air\n"),
+  ]) == [3, 4]
+}
+
 test "money that can't be followed is refused" {
   expect problems_with(:transfers, "Library,Library,1\n")
     == "transfers.csv:3: a fund can't pass money to itself"
