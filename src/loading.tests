@@ -1,4 +1,7 @@
+import random { Rng }
 import tasks
+import unicode
+import ./bill
 import ./counties { district_of, group_of, numbers }
 import ./fixtures { small_county }
 
@@ -82,6 +85,43 @@ test "a budget is loaded as it was entered, with each transfer once" (seed: u32)
       == numbers(fixtures.service_count).map(service => (service, county.spending[n][service]))
     expect fund.transfers.map(transfer => (Int(transfer.to), Usd(transfer.amount)))
       == numbers(fixtures.fund_count).filter_map(to => (to, try county.passed(n, to)))
+  }
+}
+
+fn some_char_that_is(property: Str, edit rng: Rng) -> Char {
+  ends = unicode.property_ranges(property) else panic("Unicode has {property}")
+  range = rng.below(ends.size / 2)
+  Char.of(u32(rng.between(ends[2 * range], ends[2 * range + 1]))) else panic("it's a character")
+}
+
+// Returns any of Unicode's spaces that doesn't end a row, often with an invisible mark beside it.
+fn some_gap(edit rng: Rng) -> Text {
+  space = some_char_that_is("White_Space", edit rng)
+  mark = "{some_char_that_is("Default_Ignorable_Code_Point", edit rng)}".repeat(rng.below(2))
+  if space is '\n' | '\r' { " {mark}" } else { "{mark}{space}" }
+}
+
+// Returns a file that a reader couldn't tell from this one, other than by its spacing.
+fn as_pasted(text: Str, edit rng: Rng) -> Text {
+  var pasted = ""
+  for char in text.replace(",,", ", ,").chars {
+    pasted.add(if char == ' ' { some_gap(edit rng) } else { "{char}" })
+  }
+
+  pasted
+}
+
+test "files that look the same give the same bills, whatever spaces and marks are in them" (
+  seed: u32,
+) {
+  county = counties.generate(seed)
+  var rng = random.new(seed)
+  typed = load(file => county.text_of(file))
+  pasted = load(file => as_pasted(county.text_of(file), edit rng))
+  for area: AreaId, _ in typed.areas {
+    for home in typed.homes {
+      expect bill.bill_for(pasted, area, home.value) == bill.bill_for(typed, area, home.value)
+    }
   }
 }
 
