@@ -30,8 +30,10 @@
 - A line is one service, whichever districts pay for it. Lines go from largest to smallest.
 - The tiny services of a group share a line. What's still tiny goes on "Everything else", which comes
   last. An item is never folded by itself.
-- Names match whatever their capitals and spacing. A name, a tax, a transfer or a fund's spending on
-  a service that's entered twice is refused, not added up.
+- Names match whatever their capitals and spacing, including no-break spaces and invisible marks. A
+  cell that has only those is blank.
+- A name, a tax, a transfer or a fund's spending on a service that's entered twice is refused, not
+  added up.
 - A name that a list would take for several is refused: an area called `*`, or an area, service or
   group called "A; B" when A and B are names too.
 - Also refused: an unknown column, an area that no district covers, a district with no tax, a fund

@@ -315,7 +315,7 @@ fn ambiguous(names: [Text], star_means_all: Bool) -> List<Text> {
     .filter(name => if name.has(';') {
       name.split(';').all(part => keys.has(sheet.key_of(part)))
     } else {
-      star_means_all and name == "*"
+      star_means_all and sheet.key_of(name) == "*"
     })
     .map(name => "\"{name}\" would be taken for several names. Rename it")
 }

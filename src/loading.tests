@@ -241,6 +241,7 @@ test "a name that a list would take for something else is refused" {
     == `areas.csv: "town;Farms" would be taken for several names. Rename it`
   expect problems_with(:areas, "*\n")
     == `areas.csv: "*" would be taken for several names. Rename it`
+  expect problems_with(:areas, "*\u{200b}\n").ends_with("several names. Rename it")
   expect problems_with(:services, each("Fire; Culture,Other\n", "Other,Fire; Culture\n"))
     == `services.csv: "Fire; Culture" would be taken for several names. Rename it`
 }

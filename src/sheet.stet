@@ -44,7 +44,7 @@ pub fn rows_of(sheet: Sheet, text: Str) -> List<Row> {
     while reader.next() {
       var row = Row { sheet, line: reader.line, cells: Map() }
       for at, cell in reader.row {
-        if unicode.trim(cell).is_empty() { continue }
+        if looks_blank(cell) { continue }
         if reader.names[at].is_empty() { fail row.problem("\"{cell}\" is under no heading") }
         row.cells[reader.names[at]] = unicode.trim(cell)
       }
@@ -57,6 +57,8 @@ pub fn rows_of(sheet: Sheet, text: Str) -> List<Row> {
     fail Problem { sheet, line: e.line, message: "{e.kind.message()}" }
   }
 }
+
+fn looks_blank(cell: Str) -> Bool { key_of(cell).is_empty() }
 
 // An unknown column is refused, since a misspelled "exemption" would otherwise change every bill.
 fn check_columns(sheet: Sheet, names: [Text]) {
@@ -113,7 +115,16 @@ pub fn Row.mills(self, column: Str) -> Mills {
 pub type Names { sheet: Sheet, positions: Map<Text, Int> }
   claim every at, entry in @positions.entry_list() { entry.value == at }
 
-pub fn key_of(name: Str) -> Text { unicode.name_key(name.words().list().join(" ")) }
+// Text that's pasted from a PDF or a web page may have no-break spaces, and marks that can't be
+// seen.
+pub fn key_of(name: Str) -> Text {
+  var visible = ""
+  for char in name.chars {
+    if not unicode.is_default_ignorable(char) { visible.push_char(char) }
+  }
+
+  unicode.name_key(unicode.words(visible).join(" "))
+}
 
 pub spec fn Names.keys(self) -> [Text] { @positions.entry_list().map(entry => entry.key) }
 
