@@ -10,6 +10,10 @@ test "an amount that's unclear or out of range is refused" {
   expect parse_amount(each("-5", "(5)", "1.005", "1 000", "4.5E+11", "1000000000000.01")) is none
 }
 
+test "a point between thousands isn't taken for a decimal point" {
+  expect parse_amount(each("285.000", "$1.250")) is none
+}
+
 test "an amount that's shown reads back the same" (amount: Amount) {
   expect parse_amount(dollars(amount)) == amount
   expect parse_amount(short_dollars(amount)) == amount
