@@ -1,3 +1,5 @@
+import random
+
 test "amounts are read as a spreadsheet shows them" {
   expect parse_amount("1250") == 1250
   expect parse_amount("1250.5") == 1250.50
@@ -12,6 +14,33 @@ test "an amount that's unclear or out of range is refused" {
 
 test "a point between thousands isn't taken for a decimal point" {
   expect parse_amount(each("285.000", "$1.250")) is none
+}
+
+type Digits = Int where 1 <= it <= 15
+
+// How different countries separate thousands, and then cents.
+const separators: List<(Text, Text)> = [
+  (",", "."),
+  ("", "."),
+  (".", ","),
+  ("", ","),
+  (" ", ","),
+  ("'", "."),
+]
+
+test "however an amount is written, it's read as that amount or refused" (
+  seed: u32,
+  digits: Digits,
+) {
+  var rng = random.new(seed)
+  step = each(1, 10, 100, 100_000)  // Budgets have many round numbers.
+  amount = Usd(0.01) * (rng.below(Int(10).pow(digits)) / step * step)
+  (thousands, point) = each(separators)
+  (whole, some(cents)) = amount.text().cut('.') else panic("an amount has cents")
+  fraction = if cents == "00" and each(true, false) { "" } else { "{point}{cents}" }
+  read = parse_amount("{each("", "$")}{whole.with_commas().replace(",", thousands)}{fraction}")
+  expect read is none or read == Amount.of(amount)
+  if point == "." and thousands != "'" { expect read == Amount.of(amount) }
 }
 
 test "an amount that's shown reads back the same" (amount: Amount) {
