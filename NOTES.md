@@ -38,9 +38,9 @@
   group called "A; B" when A and B are names too.
 - Also refused: an unknown column, an area that no district covers, a district with no tax, a fund
   that pays itself, and a file with no rows, other than transfers.csv.
-- Amounts run from 0 to $1 trillion, and may have a `$` and commas. Rates run from 0 to 1,000 mills,
-  with up to six decimals. All spending, all transfers, or all taxes on one home may total up to
-  $1 quadrillion.
+- Amounts run from 0 to $1 trillion, and may have a `$`, commas and up to two decimals, so 285.000 is
+  refused. Rates run from 0 to 1,000 mills, with up to six decimals. All spending, all transfers, or
+  all taxes on one home may total up to $1 quadrillion.
 - Only the first file with mistakes is reported, in the order of README.md's table.
 - The site's folder can't be a link or be given as `.`, and the folder above it has to exist.
 - In the site's folder, a link is someone else's file even if it has a page's name. An empty folder

@@ -22,6 +22,9 @@ pub fn parse_amount(text: Str) -> Amount? {
   if whole != digits and whole != digits.with_commas() { return none }
   if whole != digits and digits.starts_with("0") { return none }
 
+  // Likewise, a point with more than cents after it may be between thousands, as in 285.000.
+  if cents is some(places) and places.size > 2 { return none }
+
   number = if cents is some(places) { "{digits}.{places}" } else { digits }
   if is_plain_number(number) { Amount.of(try Usd.read(number)) } else { none }
 }
