@@ -39,6 +39,13 @@ test "an earmark that names both a service and a group means the service" {
     == [3]
 }
 
+test "an earmark for a group isn't taken over by a service of that name in another group" {
+  expect load_with([
+    (:services, "Safety,Culture\n"),
+    (:spending, "General,Safety,1\n"),
+  ]) fails Invalid { problems: [Problem { sheet: :taxes, line: 3, .. }] }
+}
+
 test "a list is read to its end, however long it is" {
   names = List.filled_by(300, n => "N{n}")
   all_but_first = names[1..].join(";")
