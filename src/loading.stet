@@ -232,12 +232,14 @@ fn Loader.earmark_in(self, row: Row) -> Earmark {
     row.names("earmark") returns purposes
       and result.purposes == purposes
       and meaning.are_services_for(purposes, result.services, @region.budget.services)
+      and meaning.are_surely_meant(purposes, result.services, @region.budget.services)
   }
 
   purposes = row.names("earmark")
   var services = List<ServiceId>()
   for done, purpose in purposes {
     invariant meaning.are_services_for(purposes[..done], services, @region.budget.services)
+    invariant meaning.are_surely_meant(purposes[..done], services, @region.budget.services)
 
     services.append(@services_for(row, purpose))
   }
@@ -253,6 +255,11 @@ fn Loader.services_for(self, row: Row, purpose: Str) -> List<ServiceId> {
       result.has(id)
         == (Int(id) < services.size and meaning.is_for(purpose, services[Int(id)], services))
     }
+  }
+
+  claim if succeeds {
+    services = @region.budget.services
+    every id in result { meaning.is_surely_for(purpose, services[Int(id)], services) }
   }
 
   if @service_names.find(purpose) is some(at) { return [ServiceId.at(@region.budget.services, at)] }

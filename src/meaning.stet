@@ -39,6 +39,22 @@ pub spec fn are_services_for(purposes: [Text], allowed: [ServiceId], services: [
   }
 }
 
+// Whether a service is within a purpose whichever the volunteers meant by it, a service or a group.
+pub spec fn is_surely_for(purpose: Str, service: Service, services: [Service]) -> Bool {
+  every other in services {
+    (key_of(other.name) != key_of(purpose) or key_of(service.name) == key_of(purpose))
+      and (key_of(other.group) != key_of(purpose) or key_of(service.group) == key_of(purpose))
+  }
+}
+
+// Whether `allowed` has no service that the volunteers may have meant to leave out.
+pub spec fn are_surely_meant(purposes: [Text], allowed: [ServiceId], services: [Service]) -> Bool {
+  every id in allowed {
+    Int(id) < services.size
+      and any purpose in purposes { is_surely_for(purpose, services[Int(id)], services) }
+  }
+}
+
 pub spec fn is_district_of(row: Row, district: District, areas: [Area]) -> Bool {
   district.name == row.text_or_blank("district") and are_areas_of(row, district.areas, areas)
 }
@@ -64,7 +80,9 @@ spec fn has_rate_of(row: Row, levied: Tax) -> Bool {
 
 spec fn has_earmark_of(row: Row, levied: Tax, services: [Service]) -> Bool {
   earmark = levied.earmark else return not row.has("earmark")
-  row.names("earmark") returns purposes and are_services_for(purposes, earmark.services, services)
+  row.names("earmark") returns purposes
+    and are_services_for(purposes, earmark.services, services)
+    and are_surely_meant(purposes, earmark.services, services)
 }
 
 pub spec fn is_tax_of(row: Row, levied: Tax, districts: [District], budget: Budget) -> Bool {
