@@ -24,7 +24,8 @@
 - An earmarked tax is divided among its purposes in proportion to how much of its fund's money
   reaches each. One that reaches none of them is refused, as is any tax that's never spent.
   A share under about 1 in 10^320, at the end of a very long chain of transfers, counts as nothing.
-- If an earmark's name is both a service and a group, it means just the service.
+- If an earmark's name is both a group and a service in that group, it means just the service. If
+  the service is in another group, the earmark is refused.
 - A fund that's passed more than it pays out is refused, since the rest can't be followed. What it
   saves has to be entered as a service, such as "Reserves".
 - A line is one service, whichever districts pay for it. Lines go from largest to smallest.

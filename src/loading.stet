@@ -247,7 +247,8 @@ fn Loader.earmark_in(self, row: Row) -> Earmark {
   Earmark { purposes, services }
 }
 
-// A purpose is a service, or else a whole group. If a name is both, the service is the narrower.
+// A purpose is a service, or else a whole group. A name that's both means the service if that's in
+// the group, since it's then the narrower. Otherwise there's no telling which was meant.
 fn Loader.services_for(self, row: Row, purpose: Str) -> List<ServiceId> {
   claim if succeeds {
     services = @region.budget.services
@@ -262,12 +263,24 @@ fn Loader.services_for(self, row: Row, purpose: Str) -> List<ServiceId> {
     every id in result { meaning.is_surely_for(purpose, services[Int(id)], services) }
   }
 
-  if @service_names.find(purpose) is some(at) { return [ServiceId.at(@region.budget.services, at)] }
+  if @service_names.find(purpose) is some(at) {
+    own_group = @region.budget.services[at].group
+    if @groups.get(sheet.key_of(purpose)) is some(group) and group != own_group {
+      fail row.problem("\"{purpose}\" is a group, and a service in \"{own_group}\". Rename one")
+    }
+
+    return [ServiceId.at(@region.budget.services, at)]
+  }
 
   group = @groups.get(sheet.key_of(purpose))
     else fail row.problem("\"{purpose}\" isn't a service or a group in services.csv")
   var members = List<ServiceId>()
   for id: ServiceId, service in @region.budget.services {
+    invariant every member: ServiceId {
+      members.has(member)
+        == (Int(member) < Int(id) and @region.budget.services[Int(member)].group == group)
+    }
+
     if service.group == group { members.push(id) }
   }
 

@@ -34,7 +34,7 @@ test "an earmark names services or groups" {
   expect earmarked_services([(:taxes, "City,New,1,General,fire; CULTURE\n")]) == [1, 2]
 }
 
-test "an earmark that names both a service and a group means the service" {
+test "an earmark that names both a group and a service in it means the service" {
   expect earmarked_services([(:services, "Safety,safety\n"), (:spending, "General,Safety,1\n")])
     == [3]
 }

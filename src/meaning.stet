@@ -86,6 +86,8 @@ spec fn has_earmark_of(row: Row, levied: Tax, services: [Service]) -> Bool {
 }
 
 pub spec fn is_tax_of(row: Row, levied: Tax, districts: [District], budget: Budget) -> Bool {
+  opaque
+
   district = districts.get(Int(levied.district)) else return false
   fund = budget.funds.get(Int(levied.fund)) else return false
   levied.name == row.text_or_blank("tax")
