@@ -107,6 +107,16 @@ test "a tax's page says who pays it, and where each $100 goes" {
   expect guard.contains("also pays for other things")
 }
 
+test "a tax's page doesn't give 0% to a service that the tax pays for" {
+  spending = "fund,service,amount\nGeneral,Police,30000000\nGeneral,Fire,1000\nLibrary,Books,50\n"
+  files =
+    files_of(loading.load(file => if file == :spending { spending } else { small_county(file) }))
+  expect amounts_in(page_at(files, "receipts/town/house/line-fire.html"), "Taxes that pay for it")
+    == [0.03, 0.01, 0.04]
+  expect rows_in(page_at(files, "taxes/city-guard.html"), "Where each $100 ends up")
+    == ["Police $100.00 >99.9%", "Fire $0.00 <0.1%", "Total $100.00"]
+}
+
 test "a fund's page keeps what it spends apart from what it passes on" {
   files = county_files()
   general = page_at(files, "funds/general.html")
