@@ -446,6 +446,18 @@ test "each tax's page has its own rate, fund, earmark, services and areas" (seed
   }
 }
 
+test "a tax's page shows a share as all or nothing only if the files make it so" (seed: u32) {
+  county = counties.generate(seed)
+  files = site_of(county)
+  for tax, levy in county.taxes {
+    page = page_at(files, "taxes/district-{district_of(tax)}-tax-{tax}.html")
+    paid_for = numbers(service_count).count(service => levy.may_pay_for(service))
+    shares = between(page, "<small>", "</small>")
+    expect shares.size == paid_for
+    expect not shares.has("0%") and shares.has("100%") == (paid_for == 1)
+  }
+}
+
 // Whether a page's table has just these rows and their total. With no rows, there's no table.
 fn has_table(page: Str, caption: Str, entries: [(Text, Usd)]) -> Bool {
   var expected = entries.map(((name, amount)) => "{name} {dollars(amount)}")
