@@ -111,13 +111,12 @@ pub fn amount_row(label: Html, amount: Usd) -> Html {
 }
 
 // A row with a bar as long as its share of the total.
-pub fn share_row(label: Html, amount: Usd, total: Usd) -> Html {
+pub fn share_row(label: Html, amount: Usd, total: Usd, percentage: Str) -> Html {
   require 0 <= amount <= total
 
-  share: Html = "<small>{money.percent(amount, total)}</small>"
   width = if total == 0 { 0 } else { amount.units.mul_div(100, total.units, :up) else never }
   bar: Html = "<span class='bar' style='width:{width}%'></span>"
-  "<tr><th scope='row'>{label}{bar}</th><td>{dollars(amount)}{share}</td></tr>\n"
+  "<tr><th scope='row'>{label}{bar}</th><td>{dollars(amount)}{aside(percentage)}</td></tr>\n"
 }
 
 pub fn amount_table(caption: Str, rows: [Html], total: Usd) -> Html {

@@ -1,7 +1,7 @@
 // The receipt of one sample home in one area.
 import markup
 import ../bill { Charge }
-import ../money { Amount, dollars, short_dollars }
+import ../money { Amount, dollars, percent, short_dollars }
 import ../receipt { Line, Receipt }
 import ../region { AreaId, HomeId }
 import ../slugs
@@ -43,7 +43,8 @@ fn line_row(site: Site, sample: Sample, line: Line, path: Str) -> Html {
   link = Level.receipt.link(path, sample.receipt.title_of(budget, line))
   services = line.items().map(item => budget.services[item.service].name)
   contents = if line.label is :service(_) { "" } else { summary_of(services) }
-  share_row("{link}{aside(contents)}", line.amount(), sample.receipt.bill.total())
+  (amount, total) = (line.amount(), sample.receipt.bill.total())
+  share_row("{link}{aside(contents)}", amount, total, percent(amount, total))
 }
 
 const names_in_summary = 4

@@ -1,6 +1,6 @@
 // The page about one tax.
 import markup
-import ../money { Usd, short_dollars }
+import ../money { Usd, percent, short_dollars }
 import ../region { TaxId }
 import ../tax { Tax, TracedTax }
 import ./layout { Site, amount_table, paragraph, share_row }
@@ -46,7 +46,10 @@ fn destinations(site: Site, traced: TracedTax) -> Html {
   parts = traced.divide(sample_amount)
   rows = List.filled_by(parts.size, at => at).sorted_by(at => -traced.shares[at].weight).map(at => {
     service = site.region.budget.services[traced.shares[at].service]
-    share_row("{service.name}", parts[at], sample_amount)
+
+    // A share that rounds to none or all of the sample isn't 0% or 100% of a larger charge.
+    nearly = if parts.size == 1 { parts[at] } else { parts[at].clamp(0.01, sample_amount - 0.01) }
+    share_row("{service.name}", parts[at], sample_amount, percent(nearly, sample_amount))
   })
 
   amount_table("Where each {short_dollars(sample_amount)} ends up", rows, sample_amount)
