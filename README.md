@@ -43,8 +43,10 @@ Copy example/, which is a made-up county, and edit its eight files. Save them as
 ## What's proved, and what's tested
 These are proved of the bills and receipts that the program works out, for any data that it loads:
 - A receipt's lines add up to its bill to the cent, and folding neither hides nor invents a payment.
+- A line for one service or one group has only money that's spent on that service or group.
 - Each tax on a bill is spent exactly once: its payments to services add up to what it charges.
-- An earmarked tax pays only for the services and groups that its row names.
+- An earmarked tax pays only for the services and groups that its row names. If a name is both a
+  service and a group, it pays only for what's within both.
 - A bill has each tax of the districts that cover its area once, at the amount described above, and
   has no charge or payment from any other. A district covers just the areas that its row names.
 - There's one district for each row of districts.csv, and one tax for each row of taxes.csv, with
@@ -61,7 +63,7 @@ put on a page. These are only tested:
 - Loading the other six files, finding each kind of mistake, and accepting data that has none.
 - How much of a tax each service gets after transfers. That's compared with two models, and with the
   rule that following all of a budget's money gives each service exactly its budget.
-- Which items are folded.
+- Which items are small enough to be folded.
 - What the pages say, and their links. Generated counties are followed from their files to the front
   page, the receipts, each charge's working, and the pages of lines, taxes and funds.
 - That a build finds everything in the site's folder, including links and hidden folders, that it

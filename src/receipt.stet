@@ -45,6 +45,11 @@ spec fn amount_of(line: Line) -> Usd { line.payments.sum(payment => payment.amou
 pub fn receipt_for(budget: Budget, bill: Bill, threshold: Threshold) -> Receipt {
   claim result.bill == bill
 
+  // No money is shown under the name of another service or group, such as one outside its earmark.
+  claim every line in result.lines {
+    every payment in line.payments { folding.describes(line.label, payment.service, budget) }
+  }
+
   var amounts = Map<ServiceId, Usd>()
   for payment in bill.payments { amounts.get_or_insert(payment.service, 0) += payment.amount }
   labels = folding.labels(budget, amounts, threshold)
@@ -57,7 +62,9 @@ pub fn receipt_for(budget: Budget, bill: Bill, threshold: Threshold) -> Receipt 
 fn lines_of(payments: [Payment], labels: Map<ServiceId, Label>) -> List<Line> {
   claim result.sum(line => amount_of(line)) == payments.sum(payment => payment.amount)
   claim every line in result {
-    every payment in line.payments { payments.has(payment) }
+    every payment in line.payments {
+      payments.has(payment) and labels.get(payment.service) == line.label
+    }
   }
 
   claim every payment in payments {
