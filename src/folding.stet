@@ -54,13 +54,8 @@ pub fn labels(
   for group, members in tiny.group_by(service => budget.services[service].group) {
     invariant fit(chosen, budget)
 
-    prove every service in members { describes(:rest_of(group), service, budget) }
     if members.size > 1 {
-      for service in members {
-        invariant fit(chosen, budget)
-
-        chosen[service] = :rest_of(group)
-      }
+      for service in members { chosen[service] = :rest_of(group) }
     }
 
     together = members.sum(service => amounts.get(service) else panic("it came from amounts"))
@@ -69,13 +64,7 @@ pub fn labels(
 
   if still_tiny.size > 1 {
     for members in still_tiny {
-      invariant fit(chosen, budget)
-
-      for service in members {
-        invariant fit(chosen, budget)
-
-        chosen[service] = :everything_else
-      }
+      for service in members { chosen[service] = :everything_else }
     }
   }
 

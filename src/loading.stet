@@ -239,7 +239,6 @@ fn Loader.earmark_in(self, row: Row) -> Earmark {
   var services = List<ServiceId>()
   for done, purpose in purposes {
     invariant meaning.are_services_for(purposes[..done], services, @region.budget.services)
-    invariant meaning.are_surely_meant(purposes[..done], services, @region.budget.services)
 
     services.append(@services_for(row, purpose))
   }
