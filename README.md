@@ -14,8 +14,9 @@ ones. `build` writes the site: open site/index.html, or copy the folder to any w
 1% of a bill are folded into groups. `--fold-below 2.5` changes that share, and 0 folds nothing.
 
 A build replaces the last one whole, along with any edits to its pages. It refuses a folder that has
-any other file in it. The exit code is 1 for a mistake in the data, 2 for a wrong command or a file
-that can't be read, and 3 if the site can't be saved.
+any other file in it, but may lose one that's saved there while it runs. The exit code is 1 for a
+mistake in the data, 2 for a wrong command or a file that can't be read, 3 if the site can't be
+saved, and 101 if what it prints can't be written.
 
 ## The data
 Copy example/, which is a made-up county, and edit its eight files. Save them as "CSV UTF-8".
@@ -67,8 +68,7 @@ put on a page. These are only tested:
 - What the pages say, and their links. Generated counties are followed from their files to the front
   page, the receipts, each charge's working, and the pages of lines, taxes and funds.
 - That a build finds everything in the site's folder, including links and hidden folders, that it
-  writes and reads its list of files correctly, and that it looks again just before it replaces
-  the folder.
+  writes and reads its list of files correctly, and that it looks again once the pages are written.
 - That a build leaves the old site or the new one after a crash, a power cut or a failing disk.
 
 It isn't proved that the program never crashes. Overflow and indexes are checked as it runs, and a
