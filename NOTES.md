@@ -1,28 +1,11 @@
 # Notes
 
 ## Open questions
-- **May a receipt show money that ends up with a district that doesn't cover the area?** A county
-  may pass part of its tax to a city's fund. We follow that money to the city's service, and show
-  it as the county's tax. Only the districts that cover the area charge anything, or are listed.
-- **Should an earmarked tax displace other taxes in a fund that they share?** If a library levy is
-  paid into a general fund, we show the levy only on libraries, and still spread the general tax
-  over that fund's whole budget, libraries included. To do otherwise we'd need what each tax raises
-  in all, which the spec doesn't have volunteers enter. Giving the levy and its spending a fund of
-  their own avoids the question. For example, a fund spends $80 on police and $20 on books, from an
-  $80 general tax and a $20 library levy. The receipt shows $64 for police and $36 for books.
-- **May the program write beside the site's folder, so that it never loses a file?** The folder is
-  checked before the pages are written, and again after. A file that's saved there between that
-  last check and the swap is lost, with no message. That gap is about a sixth of a large
-  build's time, and more on a slow disk. To prevent it, we'd have to keep the old site beside
-  the new one and remove only its own files. That needs `may edit anything` in package.stet, which
-  today lets the program change nothing but the site.
-- **Should a page that someone edited or replaced stop the build?** Any plain file with the name of
-  one of the last build's files is replaced with no message, even a volunteer's own style.css or
-  index.html. So is an empty folder. We could record each file's checksum and refuse if it changed,
-  but then anything that touches the pages, such as a minifier, would stop every later build.
-- **Should two lines of a receipt be allowed the same title?** A service or a group may be called
-  "Everything else", and a folded group may have the name of another group's service. Both lines
-  have the right amounts, and the folded one lists what's in it. We could refuse such names.
+- **Should a $3.01 grant for three $1.00 services be refused?** It overdraws each by under half a
+  cent, which counts as used up. But then the tied column can't both add up to $3.01 and stay within
+  each service's spending. Those two must hold, so we refuse it. That happens only when such
+  overdrafts leave a whole cent that no service's tied money can be rounded up to hold. The source
+  that overdrew the most is named.
 
 ## Rules that must always hold
 1. My receipt's lines add up to my tax bill, to the cent, however small items were folded.
@@ -31,7 +14,19 @@
 4. My receipt has every district that covers my area, and no other.
 5. A mistake in the figures is reported, and never published as a receipt.
 6. Building the site never leaves half a site, or destroys a file that the program didn't write.
-   The two questions above about the site's folder give the exceptions.
+   The two limits below on the site's folder give the exceptions.
+7. Nothing is paid for twice: tied money never exceeds a service's spending, and my general tax pays
+   nothing toward a service that's wholly covered.
+8. Tied money goes only to its stated purposes, and is counted exactly once.
+9. Revenues and `raises` never change a bill's total, and data without them gives the amounts that
+   the whole budget does.
+
+## Limits
+- The program changes nothing but the site's folder. That's checked before the pages are written,
+  and again after. A file that's saved there between that last check and the swap is lost, with no
+  message. That gap is about a sixth of a large build's time, and more on a slow disk.
+- Any plain file with the name of one of the last build's files is replaced with no message, even a
+  volunteer's own style.css or index.html. So is an empty folder.
 
 ## Other rules
 - Each tax is rounded to the nearest cent, with half a cent rounded up. Its cents are then divided
@@ -39,25 +34,46 @@
 - An earmarked tax is divided among its purposes in proportion to how much of its fund's money
   reaches each. One that reaches none of them is refused, as is any tax that's never spent.
   A share under about 1 in 10^320, at the end of a very long chain of transfers, counts as nothing.
+- Tied money is a revenue or a `raises` that's above 0 and has an earmark. Tied sources come off the
+  budget one at a time, those that allow the fewest services first, then revenues before taxes, then
+  in file order. A service counts once however often it's named, and even if nothing is spent on it.
+- A tied source is divided as an earmarked tax is, through what's left at its turn. It comes off the
+  spending that it pays for, and off a transfer each time it crosses it, except on trips that circle
+  back to its own fund. Every other tax is followed through what's left at the end.
+- A tied source that would overdraw anything, or reaches none of its purposes, is refused at its
+  line, and later ones aren't tried. So is each other tax that's left nothing to pay for.
+- What's left or overdrawn by under half a cent is used up. That's judged to a millionth of a cent.
+  Shares have about 15 digits, so near $1 trillion they can be off by a fraction of a cent.
+- If using up crumbs leaves a transfer that leads to no spending, what would cross it is divided as
+  the rest of that tax is.
+- The tied column of `costs` is rounded by largest remainder, and the earlier service wins a tie. A
+  service that's used up shows nothing left, unless the column would then exceed what was entered.
+- The pages divide a service's tied money among its funds, and among its sources, in the same way,
+  and leave out a source that gets no cent. A transfer's is rounded to the nearest cent.
+- Money that's passed to another district's fund is followed to its services, even if that district
+  doesn't cover the area. It's shown as the tax of the district that charged it.
 - If an earmark's name is both a group and a service in that group, it means just the service. If
   the service is in another group, the earmark is refused.
-- A fund that's passed more than it pays out is refused, since the rest can't be followed. What it
-  saves has to be entered as a service, such as "Reserves".
+- A fund is refused if its incoming transfers, revenues and `raises` exceed what it pays out, since
+  the rest can't be followed. What it saves has to be entered as a service, such as "Reserves".
 - A line is one service, whichever districts pay for it. Lines go from largest to smallest.
 - The tiny services of a group share a line. What's still tiny goes on "Everything else", which
   comes last. An item is never folded by itself.
+- Two lines may have the same title, as when a service is called "Everything else". Both have the
+  right amounts, and the folded one lists what's in it.
 - Names match whatever their capitals and spacing, including no-break spaces and invisible marks. A
   cell that has only those is blank.
-- A name, a tax, a transfer or a fund's spending on a service that's entered twice is refused, not
-  added up.
+- A name, a tax, a transfer, a fund's source of revenue or its spending on a service that's entered
+  twice is refused, not added up.
 - A name that a list would take for several is refused: an area called `*`, or an area, service or
   group called "A; B" when A and B are names too.
 - Also refused: an unknown column, an area that no district covers, a district with no tax, a fund
-  that pays itself, and a file with no rows, other than transfers.csv.
+  that pays itself, and a file with no rows, other than transfers.csv and revenues.csv.
 - Amounts run from 0 to $1 trillion, and may have a `$`, commas and up to two decimals, so 285.000
   is refused. Rates run from 0 to 1,000 mills, with up to six decimals. All spending, all transfers,
   or all taxes on one home may total up to $1 quadrillion.
-- Only the first file with mistakes is reported, in the order of README.md's table.
+- Only the first file with mistakes is reported, in the order of README.md's table. Tied money
+  comes off once taxes.csv has been read, so a revenue that overdraws is only reported then.
 - The site's folder can't be a link or be given as `.`, and the folder above it has to exist.
 - In the site's folder, a link is someone else's file even if it has a page's name.
 - A site's folder that's been given to another group, such as a web server's, is refused with
