@@ -130,6 +130,7 @@ pub fn County.text_of(self, file: Sheet) -> Text {
         }
       }
     }
+    :revenues => rows.push(file.header())
     :areas => rows = described("area", "Area", area_count)
     :districts => {
       rows.push("district,covers,about")

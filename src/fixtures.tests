@@ -102,6 +102,7 @@ pub table small_county(file: Sheet) -> Str {
   :funds     => "fund\nGeneral\nLibrary\n"
   :spending  => "fund,service,amount\nGeneral,Police,60\nGeneral,Fire,20\nLibrary,Books,50\n"
   :transfers => "from,to,amount\nGeneral,Library,20\n"
+  :revenues  => "source,fund,amount,earmark\n"
   :areas     => "area\nTown\nFarms\n"
   :districts => "district,covers\nCounty,*\nCity,Town\n"
   :taxes     => "district,tax,mills,fund,earmark\nCounty,Levy,5,General,\nCity,Guard,2,General,Safety\n"

@@ -2,7 +2,7 @@
 import ./budget { Budget, Fund, FundId, Service, ServiceId, Spending, Transfer }
 import ./meaning { has_districts, has_taxes }
 import ./money { Usd, dollars }
-import ./region { Area, AreaId, District, DistrictId, Home, Region }
+import ./region { Area, AreaId, District, DistrictId, Home, Region, Revenue }
 import ./sheet { Names, Problem, Row, Sheet }
 import ./tax { Earmark, Tax }
 
@@ -40,6 +40,7 @@ spec fn has_names(names: Names, listed: [Text]) -> Bool {
 // Whether reading a file has left alone what belongs to the others.
 spec fn only_changes(file: Sheet, before: Region, after: Region) -> Bool {
   (file is :services | :funds | :spending | :transfers or after.budget == before.budget)
+    and (file is :revenues or after.revenues == before.revenues)
     and (file is :areas or after.areas == before.areas)
     and (file is :districts or after.districts == before.districts)
     and (file is :taxes or identical(after.taxes, before.taxes))
@@ -99,7 +100,10 @@ fn Loader.add_rows(edit self, file: Sheet, rows: [Row]) {
     @add_row(file, row) catch problem { problems.push(problem) }
   }
 
-  if rows.is_empty() and file != :transfers { problems.push(file.problem("it has no rows")) }
+  if rows.is_empty() and file is not :transfers | :revenues {
+    problems.push(file.problem("it has no rows"))
+  }
+
   if problems.is_empty() {
     problems = @problems_after(file).map(message => file.problem(message))
   }
@@ -118,6 +122,7 @@ fn Loader.add_row(edit self, file: Sheet, row: Row) {
     :funds => @region.budget.funds.push(Fund { name: @fund_names.define(row, "fund"), about })
     :spending => @add_spending(row)
     :transfers => @add_transfer(row)
+    :revenues => @add_revenue(row)
     :areas => @region.areas.push(Area { name: @area_names.define(row, "area"), about })
     :districts => @add_district(row)
     :taxes => @add_tax(row)
@@ -159,6 +164,18 @@ fn Loader.add_transfer(edit self, row: Row) {
   if from == to { fail row.problem("a fund can't pass money to itself") }
   @note_pair(:transfers, row, "from", "to")
   @region.budget.funds[from].transfers.push(Transfer { to, amount: row.amount("amount") })
+}
+
+fn Loader.add_revenue(edit self, row: Row) {
+  fund = @fund_in(row, "fund")
+  @note_pair(:revenues, row, "source", "fund")
+  @region.revenues.push(Revenue {
+    name: row.required("source"),
+    fund,
+    amount: row.amount("amount"),
+    earmark: if row.has("earmark") { @earmark_in(row) } else { none },
+    about: row.text_or_blank("about"),
+  })
 }
 
 fn Loader.add_district(edit self, row: Row) {
@@ -216,6 +233,7 @@ fn Loader.add_tax(edit self, row: Row) {
     exemption: if row.has("exemption") { row.amount("exemption") } else { 0 },
     flat: if row.has("flat") { row.amount("flat") } else { 0 },
     earmark: if row.has("earmark") { @earmark_in(row) } else { none },
+    raises: if row.has("raises") { row.amount("raises") } else { none },
     about: row.text_or_blank("about"),
   }
 
@@ -300,8 +318,9 @@ fn Loader.problems_after(self, file: Sheet) -> List<Text> {
       too_much = excess(@region.budget.funds.flat_map(fund => fund.transfers.map(t => t.amount)))
       if too_much.is_empty() { gaps_in(@region.budget) } else { too_much }
     }
+    :revenues => overfunded(@region)
     :districts => uncovered_areas(@region)
-    :taxes => districts_without_taxes(@region)
+    :taxes => districts_without_taxes(@region) + overfunded(@region)
     :homes => @region.homes
       .filter(home => is_too_much(@region.taxes.map(traced => traced.tax.charge_on(home.value))))
       .map(home => "the taxes on \"{home.name}\" add up to more than {dollars(max_total)}")
@@ -319,11 +338,36 @@ fn excess(amounts: [Usd]) -> List<Text> {
   if is_too_much(amounts) { ["the amounts add up to more than {dollars(max_total)}"] } else { [] }
 }
 
+const advice_on_savings =
+  "If it saves that, add it to spending.csv as a service such as \"Reserves\""
+
 fn gaps_in(budget: Budget) -> List<Text> {
   budget.gaps().map(
     gap => "\"{budget.funds[gap.fund].name}\" is passed {dollars(gap.missing)} more than it pays out. "
-      + "If it saves that, add it to spending.csv as a service such as \"Reserves\""
+      + advice_on_savings
   )
+}
+
+// Reports each fund whose incoming transfers, revenues and `raises` exceed what it pays out.
+fn overfunded(region: Region) -> List<Text> {
+  var cents = region.budget.received().items.map(amount => i128(amount.units))
+  for revenue in region.revenues { cents[Int(revenue.fund)] += revenue.amount.units }
+  for traced in region.taxes {
+    if traced.tax.raises is some(amount) { cents[Int(traced.tax.fund)] += amount.units }
+  }
+
+  var messages = List<Text>()
+  for at, fund in region.budget.funds {
+    over = cents[at] - fund.paid_out().units
+    if over <= 0 { continue }
+    how_much = if over > max_total.units { "far" } else { dollars(Usd.units(Int(over))) }
+    messages.push(
+      "\"{fund.name}\" gets {how_much} more from transfers, revenues and taxes than it pays out. "
+        + advice_on_savings
+    )
+  }
+
+  messages
 }
 
 // A list that was meant to have the name "North; South" would be read as "North" and "South". If

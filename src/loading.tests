@@ -147,6 +147,9 @@ const rows_with_a_hole: List<(Sheet, Text)> = [
   (:transfers, "?,General,1"),
   (:transfers, "Library,?,1"),
   (:transfers, "Library,General,?"),
+  (:revenues, "Fees,?,1,"),
+  (:revenues, "Fees,General,?,"),
+  (:revenues, "Fees,General,1,Fire;?"),
   (:districts, "Port,?"),
   (:districts, "Port,Town;Farms;?"),
   (:taxes, "?,New,1,General,"),
@@ -164,8 +167,8 @@ test "a name or a number that's missing or wrong is reported at its line" {
 }
 
 test "an optional cell that's wrong isn't taken to be blank" {
-  cells = each("4%,,85", "1,lots,", "1,,-5")
-  taxes = "district,tax,fund,earmark,mills,exemption,flat\nCity,Levy,General,,{cells}\n"
+  cells = each("4%,,85,", "1,lots,,", "1,,-5,", "1,,,2M")
+  taxes = "district,tax,fund,earmark,mills,exemption,flat,raises\nCity,Levy,General,,{cells}\n"
   expect load(file => if file == :taxes { taxes } else { small_county(file) }) fails Invalid {
     problems: [Problem { sheet: :taxes, line: 2, .. }],
   }
@@ -206,6 +209,52 @@ test "money that can't be followed is refused" {
   expect load_with([(:funds, "Idle\n"), (:taxes, "City,New,1,Idle,\n")]) fails Invalid {
     problems: [Problem { sheet: :taxes, line: 4, .. }],
   }
+}
+
+// Loads the small county with these rows of revenues.csv, and what its two taxes raise.
+fn load_income(revenues: Str, levy: Str = "", guard: Str = "") -> Region {
+  load(file => match file {
+    :revenues => small_county(file) + revenues
+    :taxes => "district,tax,mills,fund,earmark,raises\n"
+      + "County,Levy,5,General,,{levy}\nCity,Guard,2,General,Safety,{guard}\n"
+    else => small_county(file)
+  })
+}
+
+fn income_problems(revenues: Str, levy: Str = "", guard: Str = "") -> Text {
+  _ = load_income(revenues, levy, guard) catch e {
+    return e.problems.map(p => p.describe()).join("\n")
+  }
+
+  "no problem"
+}
+
+test "revenues, and what taxes raise, are loaded as they were entered" {
+  region = load_income("Fines,library,$1.50,culture\nFines,General,2,\n", guard: "0")
+  expect region.revenues.map(revenue => (revenue.name, Int(revenue.fund), Usd(revenue.amount)))
+    == [("Fines", 1, 1.50), ("Fines", 0, 2)]
+  expect region.revenues[0].earmark is some(earmark) and earmark.services.map(id => Int(id)) == [2]
+  expect region.revenues[1].earmark is none
+  expect region.taxes[0].tax.raises is none and region.taxes[1].tax.raises == 0
+}
+
+test "a revenue needs a source, and can't be entered twice for one fund" {
+  expect income_problems(",General,1,\n") == `revenues.csv:2: "source" is blank`
+  expect income_problems("Fines,General,1,\nFINES,general,2,Fire\n")
+    == `revenues.csv:3: an earlier row also has source "FINES" and fund "general"`
+}
+
+test "a fund can't get more than it pays out, from transfers, revenues and taxes together" {
+  expect income_problems("Rents,Library,30,\nRents,General,50,\n", "40", "10") == "no problem"
+  expect income_problems("Rents,Library,30.01,\n")
+    .starts_with(`revenues.csv: "Library" gets $0.01 more from transfers, revenues and taxes than`)
+  expect income_problems("Rents,General,50,\n", "40", "10.01")
+    .starts_with(`taxes.csv: "General" gets $0.01 more`)
+}
+
+test "revenues too large to add up are refused by their fund's name" {
+  revenues = List.filled_by(1001, n => "R{n},General,1000000000000,\n").join("")
+  expect income_problems(revenues).starts_with(`revenues.csv: "General" gets far more`)
 }
 
 test "an earmark that can't be kept is refused" {
@@ -261,18 +310,18 @@ test "any other name may have a semicolon, and a list that has it is refused" {
   }
 }
 
-test "only transfers.csv may have no rows" {
+test "only transfers.csv and revenues.csv may have no rows" {
   empty = each(Sheet.all)
   _ = load(file => if file == empty {
     small_county(file).lines()[0]
   } else {
     small_county(file)
   }) catch e {
-    expect e.problems == [empty.problem("it has no rows")] and empty != :transfers
+    expect e.problems == [empty.problem("it has no rows")] and empty is not :transfers | :revenues
     return
   }
 
-  expect empty == :transfers
+  expect empty is :transfers | :revenues
 }
 
 test "totals too large to work with are refused" {

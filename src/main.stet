@@ -36,7 +36,9 @@ Build is cli.Cli { fold_below as "--fold-below PERCENT" }
 data NotSaved { reason: Text }
 
 fn read_sheet(folder: Path, file: Sheet) -> Text {
-  io.read_text("{folder}/{file.file()}") catch io.Error { reason: :not_utf8, .. } {
+  io.read_text("{folder}/{file.file()}") catch e {
+    if e.reason is :missing and file is :revenues { return file.header() }
+    if e.reason is not :not_utf8 { fail e }
     fail Invalid { problems: [file.problem("it isn't UTF-8. Save it as \"CSV UTF-8\"")] }
   }
 }

@@ -61,6 +61,17 @@ test "a missing file or a wrong command exits with 2" with scenarios {
   })
 }
 
+test "revenues.csv may be left out, but one that can't be read isn't passed over" with scenarios {
+  with_tool(() => {
+    bills = run_command("check data")
+    remove_file("data/revenues.csv")
+    expect run_command("check data") == bills
+
+    write_file("data/revenues.csv/inside", "")
+    expect run_command("check data").exit_code == 2
+  })
+}
+
 fn town_receipt() -> Text { read_file("site/receipts/town/house/index.html") else "" }
 
 test "build writes the site, with the title and the folding that are asked for" with scenarios {

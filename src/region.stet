@@ -1,12 +1,16 @@
 // Everything that the volunteers entered, once it has been checked.
-import ./budget { Budget }
+import ./budget { Budget, FundId }
 import ./money { Amount }
-import ./tax { Tax, TracedTax }
+import ./tax { Earmark, Tax, TracedTax }
 
+pub type RevenueId = index of Region.revenues
 pub type AreaId = index of Region.areas
 pub type DistrictId = index of Region.districts
 pub type TaxId = index of Region.taxes
 pub type HomeId = index of Region.homes
+
+// Income of a fund that's neither a tax nor a transfer, such as a fee or a grant.
+pub data Revenue { name: Text, fund: FundId, amount: Amount, earmark: Earmark?, about: Text = "" }
 
 // A place whose homes all pay the same districts.
 pub data Area { name: Text, about: Text = "" }
@@ -18,6 +22,7 @@ pub data Home { name: Text, value: Amount }
 
 pub data Region {
   budget: Budget,
+  revenues: List<Revenue> = [],
   areas: List<Area> = [],
   districts: List<District> = [],
   taxes: List<TracedTax> = [],

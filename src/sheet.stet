@@ -10,13 +10,17 @@ pub table Sheet | required: Str                     | optional: Str {
   funds         | "fund"                            | "about"
   spending      | "fund service amount"             | ""
   transfers     | "from to amount"                  | ""
+  revenues      | "source fund amount earmark"      | "about"
   areas         | "area"                            | "about"
   districts     | "district covers"                 | "about"
-  taxes         | "district tax mills fund earmark" | "exemption flat about"
+  taxes         | "district tax mills fund earmark" | "exemption flat raises about"
   homes         | "home value"                      | ""
 }
 
 pub fn Sheet.file(self) -> Text { "{@name}.csv" }
+
+// Returns the text of a file with no rows.
+pub fn Sheet.header(self) -> Text { @required.replace(" ", ",") }
 
 // Every file may have a column of notes, which are for the volunteers and aren't published.
 fn Sheet.columns(self) -> List<Text> {

@@ -15,6 +15,7 @@ pub data Tax {
   exemption: Amount = 0,  // the part of a home's value that isn't taxed
   flat: Amount = 0,       // charged to every home, whatever its value
   earmark: Earmark? = none,
+  raises: Amount? = none,  // what it brings in altogether in a year
   about: Text = "",
 }
 
