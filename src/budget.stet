@@ -1,4 +1,5 @@
 // The budgets of all the districts together: what each fund spends, and what it passes on.
+import ./fine { Fine }
 import ./money { Amount, Usd }
 
 pub type FundId = index of Budget.funds
@@ -7,8 +8,15 @@ pub type ServiceId = index of Budget.services
 // Something that residents get. Its group is what it's folded into when it's tiny.
 pub data Service { name: Text, group: Text, about: Text = "" }
 
-pub data Spending { service: ServiceId, amount: Amount }
-pub data Transfer { to: FundId, amount: Amount }
+// `tied` is the part of the amount that tied money pays for. Taxes are followed through the rest.
+pub data Spending { service: ServiceId, amount: Amount, tied: Fine = 0 }
+  where tied <= fine.of(amount)
+
+pub data Transfer { to: FundId, amount: Amount, tied: Fine = 0 } where tied <= fine.of(amount)
+
+pub fn Spending.left(self) -> Fine { fine.of(@amount) - @tied }
+
+pub fn Transfer.left(self) -> Fine { fine.of(@amount) - @tied }
 
 pub data Fund {
   name: Text,

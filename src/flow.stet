@@ -1,8 +1,10 @@
 // Follows money from one fund, through any transfers, to where it's spent.
 //
-// Money in a fund is mixed, so it leaves in proportion to the fund's spending and transfers. Funds
-// may pay each other in a circle, so the shares are found by solving equations, not by walking.
+// Money in a fund is mixed, so it leaves in proportion to what's left of the fund's spending and
+// transfers. Funds may pay each other in a circle, so the shares are found by solving equations,
+// not by walking.
 import ./budget { Budget, FundId, ServiceId }
+import ./fine { float_dollars }
 
 // The share of the money, from 0 to 1, that one fund finally spends on one service.
 pub data Outlet { fund: FundId, service: ServiceId, share: F64 }
@@ -17,7 +19,7 @@ pub fn Routes.from(budget: Budget, source: FundId) -> Routes {
   waiting.push_back(source)
   while waiting.pop_front() is some(fund) {
     for transfer in budget.funds[fund].transfers {
-      if transfer.amount == 0 or previous.has(transfer.to) { continue }
+      if transfer.left() == 0 or previous.has(transfer.to) { continue }
       previous[transfer.to] = fund
       waiting.push_back(transfer.to)
     }
@@ -46,7 +48,7 @@ pub fn outlets(budget: Budget, source: FundId) -> List<Outlet> {
   var found = List<Outlet>()
   for at, fund in funds {
     for item in budget.funds[fund].spending {
-      share = concentrations[at] * F64(item.amount)
+      share = concentrations[at] * float_dollars(item.left())
       if share > 0 { found.push(Outlet { fund, service: item.service, share }) }
     }
   }
@@ -67,11 +69,11 @@ fn rates_between(budget: Budget, funds: [FundId]) -> List<List<F64>> {
 
   funds.map(fund => {
     var rates = List.filled(funds.size, 0.0)
-    rates[0] = F64(budget.funds[fund].spent())
+    rates[0] = float_dollars(budget.funds[fund].spending.sum(item => item.left()))
     for transfer in budget.funds[fund].transfers {
-      if transfer.amount == 0 { continue }
+      if transfer.left() == 0 { continue }
       to = positions.get(transfer.to) else panic("a fund that's paid is reached")
-      rates[to] += F64(transfer.amount)
+      rates[to] += float_dollars(transfer.left())
     }
 
     rates
@@ -85,12 +87,12 @@ fn rates_between(budget: Budget, funds: [FundId]) -> List<List<F64>> {
 // larger than what leaves it. In a budget with no gaps, no result is above 1.
 fn steady_state(take rates: List<List<F64>>) -> List<F64> {
   for last in reverse 1..rates.size {
+    // Using up a fund's crumbs can leave a transfer into it, and no way out. That money starts
+    // over.
+    if rates[last][..last].sum() == 0 { rates[last][0] = 1 }
+
     onward = copy rates[last][..last]
     leaving = onward.sum()
-    if leaving == 0 {
-      panic("in a budget with no gaps, money that enters a fund can leave it")
-    }
-
     for edit payer in rates[..last] {
       if payer[last] == 0 { continue }
       part = payer[last] / leaving

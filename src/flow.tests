@@ -2,8 +2,9 @@ import ./budget { Gap }
 import ./fixtures { Row, balanced_budget_of, budget_of, fund_id, service_count }
 
 // Returns the percentage of fund 0's money that each service gets.
-fn percentages(rows: [Row]) -> Text {
-  budget = budget_of(rows)
+fn percentages(rows: [Row]) -> Text { percentages_in(budget_of(rows)) }
+
+fn percentages_in(budget: Budget) -> Text {
   outlets(budget, fund_id(budget, 0))
     .map(
       outlet => "{Int(outlet.service)}={(100 * outlet.share).to_fixed(6).without_trailing_zeros()}"
@@ -40,6 +41,29 @@ test "money that's never spent has no outlets" {
   expect percentages([]) == ""
   expect percentages([:pass(0, 1, 5), :pass(1, 0, 5)]) == ""
   expect percentages([:spend(0, 0, 0), :pass(0, 1, 0), :spend(1, 1, 9)]) == ""
+}
+
+test "money is followed through what isn't tied" {
+  var budget = budget_of([:spend(0, 0, 60), :pass(0, 1, 40), :spend(1, 1, 75), :spend(1, 2, 25)])
+  budget.funds[0].transfers[0].tied = fine.of(25)
+  budget.funds[1].spending[1].tied = fine.of(25)
+  expect percentages_in(budget) == "0=80 1=20"
+}
+
+test "money doesn't go into a fund, or a circle of them, that has nothing left to spend" {
+  var budget = budget_of(
+    [:spend(0, 0, 1), :spend(0, 1, 3), :pass(0, 1, 0.01), :spend(1, 2, 5)]
+      + each(List<Row>(), [:pass(1, 2, 9), :pass(2, 1, 9)])
+  )
+  budget.funds[1].spending[0].tied = fine.of(5)
+  expect percentages_in(budget) == "0=25 1=75"
+}
+
+test "a route doesn't cross a transfer that's used up" {
+  var budget = budget_of([:pass(0, 2, 1), :pass(0, 1, 5), :pass(1, 2, 5)])
+  budget.funds[0].transfers[0].tied = fine.of(1)
+  route = Routes.from(budget, fund_id(budget, 0)).to(fund_id(budget, 2))
+  expect route.map(fund => Int(fund)) == [0, 1, 2]
 }
 
 test "a route has as few transfers as it can" {
