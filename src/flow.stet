@@ -43,7 +43,7 @@ pub fn Routes.to(self, fund: FundId) -> List<FundId> {
 // it is ever spent. The budget has to be free of gaps.
 pub fn outlets(budget: Budget, source: FundId) -> List<Outlet> {
   funds = Routes.from(budget, source).previous.keys()
-  concentrations = steady_state(rates_between(budget, funds))
+  concentrations = steady_state(reduced(rates_between(budget, funds)))
 
   var found = List<Outlet>()
   for at, fund in funds {
@@ -61,12 +61,57 @@ pub fn outlets(budget: Budget, source: FundId) -> List<Outlet> {
   found
 }
 
+// A spending or a transfer, by its position in its fund, and how much of some money it gets.
+pub data Leg { fund: FundId, at: Int, weight: F64 }
+
+// The way that earmarked money takes. A spending's weight is relative to the others'. A transfer's
+// is how often a dollar crosses it on average, after it leaves its own fund for the last time.
+pub data Passage { spending: List<Leg>, transfers: List<Leg> }
+
+// Follows the part of `source`'s money that ends up on these purposes, if any of it does.
+pub fn passage(budget: Budget, source: FundId, purposes: Set<ServiceId>) -> Passage? {
+  funds = Routes.from(budget, source).previous.keys()
+  rates = reduced(rates_between(budget, funds))
+  concentrations = steady_state(rates)
+
+  var spending = List<Leg>(), on_purposes = List.filled(funds.size, 0.0)
+  for position, fund in funds {
+    for at, item in budget.funds[fund].spending {
+      if not purposes.has(item.service) { continue }
+      on_purposes[position] += float_dollars(item.left())
+      weight = concentrations[position] * float_dollars(item.left())
+      if weight > 0 { spending.push(Leg { fund, at, weight }) }
+    }
+  }
+
+  if spending.is_empty() { return none }
+  total = spending.sum(leg => leg.weight)
+  chances = chances_of_arriving(rates, on_purposes)
+  positions = positions_of(funds)
+
+  var transfers = List<Leg>()
+  for position, fund in funds {
+    for at, transfer in budget.funds[fund].transfers {
+      if transfer.left() == 0 { continue }
+      to = positions.get(transfer.to) else panic("a fund that's paid is reached")
+      weight = concentrations[position] * float_dollars(transfer.left()) * chances[to] / total
+      if weight > 0 { transfers.push(Leg { fund, at, weight }) }
+    }
+  }
+
+  Passage { spending, transfers }
+}
+
+fn positions_of(funds: [FundId]) -> Map<FundId, Int> {
+  var positions = Map<FundId, Int>()
+  for at, fund in funds { positions[fund] = at }
+  positions
+}
+
 // Returns what each of these funds pays to each other one. What's spent counts as paid back to the
 // first fund, as the next dollar of tax. That closes the system, so that it has a steady state.
 fn rates_between(budget: Budget, funds: [FundId]) -> List<List<F64>> {
-  var positions = Map<FundId, Int>()
-  for at, fund in funds { positions[fund] = at }
-
+  positions = positions_of(funds)
   funds.map(fund => {
     var rates = List.filled(funds.size, 0.0)
     rates[0] = float_dollars(budget.funds[fund].spending.sum(item => item.left()))
@@ -80,12 +125,12 @@ fn rates_between(budget: Budget, funds: [FundId]) -> List<List<F64>> {
   })
 }
 
-// Returns how much of each fund's money came from the first fund, relative to that fund's own.
+// Takes out one fund at a time, from the last, and reroutes what went through it. A row then has
+// what its fund pays to each earlier one, and the part of each later one's money that it supplies.
 //
-// This is the Grassmann-Taksar-Heyman method, which takes out one fund at a time and reroutes what
-// went through it. It never subtracts, so it stays accurate even if a circle of transfers is far
-// larger than what leaves it. In a budget with no gaps, no result is above 1.
-fn steady_state(take rates: List<List<F64>>) -> List<F64> {
+// This is the Grassmann-Taksar-Heyman method. It never subtracts, so it stays accurate even if a
+// circle of transfers is far larger than what leaves it.
+fn reduced(take rates: List<List<F64>>) -> List<List<F64>> {
   for last in reverse 1..rates.size {
     // Using up a fund's crumbs can leave a transfer into it, and no way out. That money starts
     // over.
@@ -101,6 +146,12 @@ fn steady_state(take rates: List<List<F64>>) -> List<F64> {
     }
   }
 
+  rates
+}
+
+// Returns how much of each fund's money came from the first fund, relative to that fund's own. The
+// rates are reduced ones. In a budget with no gaps, no result is above 1.
+fn steady_state(rates: [List<F64>]) -> List<F64> {
   var concentrations = List.filled(rates.size, 0.0)
   concentrations[0] = 1
   for from, parts in rates {
@@ -108,4 +159,21 @@ fn steady_state(take rates: List<List<F64>>) -> List<F64> {
   }
 
   concentrations
+}
+
+// Returns the chance that a dollar passed to each fund is spent on some purposes without being in
+// the first fund again. Takes the reduced rates, and what each fund spends on those purposes.
+fn chances_of_arriving(rates: [List<F64>], take on_purposes: List<F64>) -> List<F64> {
+  for from, parts in reverse rates {
+    for to in from + 1..rates.size { on_purposes[from] += parts[to] * on_purposes[to] }
+  }
+
+  var chances = List.filled(rates.size, 0.0)
+  for from in 1..rates.size {
+    var arriving = on_purposes[from]
+    for to in 1..from { arriving += rates[from][to] * chances[to] }
+    chances[from] = arriving / rates[from][..from].sum()
+  }
+
+  chances
 }

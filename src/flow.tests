@@ -1,5 +1,7 @@
 import ./budget { Gap }
-import ./fixtures { Row, balanced_budget_of, budget_of, fund_id, service_count }
+import ./fixtures {
+  Row, balanced_budget_of, budget_of, fund_count, fund_id, service_count, service_id,
+}
 
 // Returns the percentage of fund 0's money that each service gets.
 fn percentages(rows: [Row]) -> Text { percentages_in(budget_of(rows)) }
@@ -91,4 +93,75 @@ test "following all outside money gives each service exactly its budget" (rows: 
   }
 
   for service, amount in budgeted { expect (traced[service] - amount).abs() <= amount * 1e-12 }
+}
+
+fn passage_to(budget: Budget, purposes: [Int]) -> Passage? {
+  passage(budget, fund_id(budget, 0), Set.of(purposes.map(number => service_id(budget, number))))
+}
+
+// Returns how often a dollar of fund 0 that's for these purposes crosses each transfer.
+fn crossings(rows: [Row], purposes: [Int]) -> Text {
+  budget = budget_of(rows)
+  found = passage_to(budget, purposes) else return "none"
+  found.transfers
+    .map(leg => {
+      to = budget.funds[leg.fund].transfers[leg.at].to
+      "{Int(leg.fund)}>{Int(to)}={leg.weight.to_fixed(6).without_trailing_zeros()}"
+    })
+    .join(" ")
+}
+
+test "earmarked money crosses only the transfers that lead to its purposes" {
+  rows: List<Row> = [
+    :spend(0, 0, 10),
+    :pass(0, 1, 40),
+    :pass(0, 2, 50),
+    :spend(1, 0, 60),
+    :spend(1, 1, 20),
+    :spend(2, 2, 50),
+  ]
+  expect crossings(rows, [0]) == "0>1=0.75"
+  expect crossings(rows, [1]) == "0>1=1"
+  expect crossings(rows, [3]) == "none"
+}
+
+test "a trip that circles back to the money's own fund doesn't count" {
+  rows: List<Row> = [:spend(0, 0, 50), :pass(0, 1, 50), :spend(1, 1, 25), :pass(1, 0, 25)]
+  expect crossings(rows, [0]) == ""
+  expect crossings(rows, [1]) == "0>1=1"
+}
+
+test "a circle among other funds counts every time" {
+  // Half of what's in fund 1 goes round again: 1/2 + 1/4 + … = 1.
+  expect crossings([:pass(0, 1, 10), :spend(1, 0, 30), :pass(1, 2, 30), :pass(2, 1, 30)], [0])
+    == "0>1=1 1>2=1 2>1=1"
+}
+
+test "earmarked money leaves each fund just as it arrives, and starts from its own" (
+  rows: List<Row>,
+  purposes: List<fixtures.ServiceNumber>,
+) {
+  budget = balanced_budget_of(rows)
+  wanted = outlets(budget, fund_id(budget, 0)).filter(outlet => purposes.has(Int(outlet.service)))
+  found = passage_to(budget, purposes.map(number => Int(number))) else {
+    expect wanted.is_empty()
+    return
+  }
+
+  var arriving = List.filled(fund_count, 0.0), leaving = List.filled(fund_count, 0.0)
+  arriving[0] = 1
+  expect found.spending.size == wanted.size
+  for at, leg in found.spending {
+    share = leg.weight / found.spending.sum(each => each.weight)
+    expect (share - wanted[at].share / wanted.sum(each => each.share)).abs() <= share * 1e-12
+    leaving[Int(leg.fund)] += share
+  }
+
+  for leg in found.transfers {
+    leaving[Int(leg.fund)] += leg.weight
+    arriving[Int(budget.funds[leg.fund].transfers[leg.at].to)] += leg.weight
+  }
+
+  expect arriving[0] == 1
+  for fund, amount in arriving { expect (leaving[fund] - amount).abs() <= amount * 1e-12 }
 }
