@@ -2,9 +2,10 @@
 import ./budget { Budget, Fund, FundId, Service, ServiceId, Spending, Transfer }
 import ./meaning { has_districts, has_taxes }
 import ./money { Usd, dollars }
-import ./region { Area, AreaId, District, DistrictId, Home, Region, Revenue }
+import ./region { Area, AreaId, District, DistrictId, Home, Region, Revenue, RevenueId, TaxId }
 import ./sheet { Names, Problem, Row, Sheet }
 import ./tax { Earmark, Tax }
+import ./tied { Source }
 
 // The mistakes in the first file that has any. Later files refer to its names, so their errors
 // would mostly be echoes.
@@ -19,6 +20,7 @@ type Loader {
   home_names: Names = Names.new(:homes),
   groups: Map<Text, Text> = Map(),
   pairs: Set<(Sheet, Text, Text)> = Set(),
+  source_rows: Map<Source, Row> = Map(),
 }
   // A name that's looked up leads to the thing of that name.
   claim has_names(@area_names, @region.areas.map(area => area.name))
@@ -68,6 +70,7 @@ pub fn load<E>(text_of: fn(Sheet) -> Text fails E) -> Region {
     text = text_of(file)
     rows = sheet.rows_of(file, text) catch problem { fail Invalid { problems: [problem] } }
     loader.add_rows(file, rows)
+    if file is :taxes { loader.take_off_tied_money() }
   }
 
   take loader.region
@@ -133,6 +136,17 @@ fn Loader.add_row(edit self, file: Sheet, row: Row) {
   }
 }
 
+fn Loader.take_off_tied_money(edit self) {
+  _ = tied.take_off(edit @region) catch refused {
+    fail Invalid {
+      problems: refused.refusals.map(refusal => {
+        row = @source_rows.get(refusal.source) else panic("a source was read from a row")
+        row.problem(refusal.reason)
+      }),
+    }
+  }
+}
+
 // A group is spelled as it first was.
 fn Loader.group_named(edit self, name: Str) -> Text {
   @groups.get_or_insert(sheet.key_of(name), name)
@@ -176,6 +190,8 @@ fn Loader.add_revenue(edit self, row: Row) {
     earmark: if row.has("earmark") { @earmark_in(row) } else { none },
     about: row.text_or_blank("about"),
   })
+
+  @source_rows[:revenue(RevenueId.at(@region.revenues, @region.revenues.size - 1))] = row
 }
 
 fn Loader.add_district(edit self, row: Row) {
@@ -243,6 +259,7 @@ fn Loader.add_tax(edit self, row: Row) {
   }
 
   @region.taxes.push(traced)
+  @source_rows[:tax(TaxId.at(@region.taxes, @region.taxes.size - 1))] = row
 }
 
 fn Loader.earmark_in(self, row: Row) -> Earmark {

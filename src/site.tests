@@ -71,8 +71,29 @@ test "a line's page describes its service, and has a route to each fund that pay
 
   page = page_at(files, "receipts/town/house/line-books.html")
   expect page.contains("Two branches.")
-  expect between(page, "<li>", "</li>").map(route => words_in(route))
-    == ["General → Library → Books", "General → Books"]
+  expect routes_on(page) == ["General → Library → Books", "General → Books"]
+}
+
+test "a route never crosses a transfer that was used up before its tax's turn" {
+  files = files_of(loading.load(file => match file {
+    :funds => small_county(file) + "Trust\nArchive\nRecords\n"
+    :spending => small_county(file) + "Archive,Fire,10\n"
+    :transfers => small_county(file)
+      + "Library,Archive,5\nGeneral,Trust,5\nTrust,Records,5\nRecords,Archive,5\n"
+    :taxes => "district,tax,mills,fund,earmark,raises\nCounty,Levy,5,General,,\n"
+      + "City,Reading,2,General,Books,20\n"
+    else => small_county(file)
+  }))
+
+  // The Reading levy uses up the transfer to Library, which is on the shortest route to Archive.
+  expect routes_on(page_at(files, "receipts/town/house/line-books.html"))
+    == ["General → Library → Books"]
+  expect routes_on(page_at(files, "receipts/town/house/line-fire.html"))
+    == ["General → Fire", "General → Trust → Records → Archive → Fire"]
+}
+
+fn routes_on(page: Str) -> List<Text> {
+  between(page, "<li>", "</li>").map(route => words_in(route))
 }
 
 fn without_tags(html: Str) -> Text { between(html, ">", "<").join("") }

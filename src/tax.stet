@@ -1,6 +1,6 @@
 // A tax: what it charges a home, and how that charge is divided among services.
 import ./budget { Budget, FundId, ServiceId }
-import ./flow { Outlet }
+import ./flow { Outlet, Routes }
 import ./money { Amount, Mills, Usd }
 import ./region { DistrictId }
 
@@ -45,6 +45,7 @@ pub data Share { service: ServiceId, weight: Weight }
 pub type TracedTax {
   pub readonly tax: Tax,
   pub readonly outlets: List<Outlet>,
+  pub readonly routes: Routes,  // through what was left of the budget at this tax's turn
   pub readonly shares: List<Share>,
   pub readonly is_mixed: Bool,  // whether it's earmarked, yet its fund pays for other things too
 }
@@ -69,7 +70,16 @@ pub fn trace_tax(budget: Budget, tax: Tax) -> TracedTax? {
   }
 
   if shares.is_empty() { return none }
-  TracedTax { tax, is_mixed: outlets.size < everywhere.size, outlets, shares }
+  routes = Routes.from(budget, tax.fund)
+  TracedTax { tax, is_mixed: outlets.size < everywhere.size, outlets, routes, shares }
+}
+
+// Follows the tax again, now that tied money has come off the budget. Its fund still pays for what
+// it did, so `is_mixed` stays.
+pub fn TracedTax.retraced(self, budget: Budget) -> TracedTax? {
+  claim if result is some(traced) { traced.tax == @tax }
+
+  TracedTax { ..try trace_tax(budget, @tax), is_mixed: @is_mixed }
 }
 
 // Returns the part of an amount that goes to each of `shares`. Each is rounded down, and the cents

@@ -15,9 +15,8 @@ pub type Trails { by_payment: Map<(TaxId, ServiceId), List<Html>> }
 pub fn Trails.new(site: Site) -> Trails {
   var by_payment = Map<(TaxId, ServiceId), List<Html>>()
   for id: TaxId, traced in site.region.taxes {
-    routes = Routes.from(site.region.budget, traced.tax.fund)
     for outlet in traced.outlets.sorted_by(outlet => -outlet.share) {
-      by_payment.get_or_insert((id, outlet.service), []).push(trail(site, routes, outlet))
+      by_payment.get_or_insert((id, outlet.service), []).push(trail(site, traced.routes, outlet))
     }
   }
 
