@@ -22,6 +22,9 @@ pub fn rounded_up(amount: Fine) -> Usd { rounded_down(amount + cent - 1) }
 // Half a cent is rounded up.
 pub fn rounded(amount: Fine) -> Usd { rounded_down(amount + cent / 2 + noise) }
 
+// Returns what's above the whole cents, coarsely enough that a float's error doesn't break a tie.
+pub fn remainder(amount: Fine) -> Int { Int((amount % cent + noise / 2) / noise) }
+
 // For whole cents, this is exactly `F64` of that Usd.
 pub fn float_dollars(amount: Fine) -> F64 {
   F64(rounded_down(amount)) + F64(Int(amount % cent)) / F64(Int(cent)) / 100

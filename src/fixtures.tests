@@ -1,5 +1,6 @@
 // Small budgets and regions for tests, in which everything goes by number.
 import ./budget { Budget, Fund, FundId, Service, ServiceId, Spending, Transfer }
+import ./costs
 import ./money { Amount, Mills, Usd }
 import ./region { Area, AreaId, District, DistrictId, Region }
 import ./sheet { Sheet }
@@ -93,6 +94,7 @@ pub fn region_of(rows: [Row], levies: [Levy]) -> Region {
     if tax.trace_tax(budget, levied) is some(traced) { region.taxes.push(traced) }
   }
 
+  region.costs = costs.of_services(budget, [])
   region
 }
 

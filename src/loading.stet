@@ -1,5 +1,6 @@
 // Turns the volunteers' files into a Region, or says what's wrong with them.
 import ./budget { Budget, Fund, FundId, Service, ServiceId, Spending, Transfer }
+import ./costs
 import ./meaning { has_districts, has_taxes }
 import ./money { Usd, dollars }
 import ./region { Area, AreaId, District, DistrictId, Home, Region, Revenue, RevenueId, TaxId }
@@ -137,7 +138,10 @@ fn Loader.add_row(edit self, file: Sheet, row: Row) {
 }
 
 fn Loader.take_off_tied_money(edit self) {
-  _ = tied.take_off(edit @region) catch refused {
+  {
+    draws = tied.take_off(edit @region)
+    @region.costs = costs.of_services(@region.budget, draws)
+  } catch refused {
     fail Invalid {
       problems: refused.refusals.map(refusal => {
         row = @source_rows.get(refusal.source) else panic("a source was read from a row")

@@ -1,5 +1,6 @@
 // Everything that the volunteers entered, once it has been checked.
 import ./budget { Budget, FundId }
+import ./costs { Cost }
 import ./money { Amount }
 import ./tax { Earmark, Tax, TracedTax }
 
@@ -26,6 +27,7 @@ pub data Region {
   areas: List<Area> = [],
   districts: List<District> = [],
   taxes: List<TracedTax> = [],
+  costs: List<Cost> = [],  // one for each service, in order
   homes: List<Home> = [],
 }
 

@@ -1,0 +1,74 @@
+// What each service costs, and how much of that is tied, in whole cents.
+import ./budget { Budget, ServiceId }
+import ./fine { Fine }
+import ./money { Usd }
+import ./tied { Draw }
+
+pub type Cost { pub readonly spent: Usd, pub readonly tied: Usd }
+  // Nothing is paid for twice.
+  claim 0 <= @tied <= @spent
+
+pub fn Cost.left(self) -> Usd { @spent - @tied }
+
+// Some tied money: what its sources pay, and what that takes off the budget.
+data Portion { due: Fine = 0, taken: Fine = 0 }
+
+// Returns the cost of each service, from a budget that these draws have come off.
+pub fn of_services(budget: Budget, draws: [Draw]) -> List<Cost> {
+  var spent = List.filled(budget.services.size, Usd(0))
+  var portions = List.filled(budget.services.size, Portion {})
+  for fund in budget.funds {
+    for item in fund.spending {
+      spent[Int(item.service)] += item.amount
+      portions[Int(item.service)].taken += item.tied
+    }
+  }
+
+  for draw in draws { portions[Int(draw.service)].due += draw.due }
+
+  entered = fine.rounded_down(draws.sum(draw => draw.due))
+  amounts = in_cents(entered, portions) else fail overdrawn(draws)
+  List.filled_by(spent.size, at => Cost { spent: spent[at], tied: amounts[at] })
+}
+
+// Rounds portions by largest remainder, so that they add up to a total. Returns none if even
+// rounding them all up isn't enough.
+fn in_cents(total: Usd, portions: [Portion]) -> List<Usd>? {
+  require total >= 0
+  claim if result is some(amounts) {
+    amounts.size == portions.size
+      and amounts.sum() == total
+      and every at, amount in amounts { 0 <= amount <= fine.rounded_up(portions[at].taken) }
+  }
+
+  // Using things up can take more than was due, so what was due is filled in first.
+  levels = [
+    portions.map(portion => fine.rounded_down(min(portion.due, portion.taken))),
+    portions.map(portion => fine.rounded_down(portion.taken)),
+    portions.map(portion => fine.rounded_up(portion.taken)),
+  ]
+
+  order =
+    List.filled_by(portions.size, at => at).sorted_by(at => -fine.remainder(portions[at].taken))
+  var amounts = List.filled(portions.size, Usd(0)), missing = total
+  for level in levels {
+    for at in order {
+      added = min(missing, level[at] - amounts[at])
+      amounts[at] += added
+      missing -= added
+    }
+  }
+
+  if missing == 0 { amounts } else { none }
+}
+
+// An overdraft of under half a cent is let pass, but several can make a whole cent. That would have
+// to be either paid for twice or not counted.
+fn overdrawn(draws: [Draw]) -> tied.Refused {
+  (source, _) = draws
+      .group_by(draw => draw.source)
+      .map((source, own) => (source, own.sum(draw => draw.due - draw.taken)))
+      .max_by(((_, overdraft)) => overdraft)
+    else panic("something was drawn")
+  tied.refuse(source, "this would overdraw its purposes, by fractions of a cent that add up")
+}
