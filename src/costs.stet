@@ -8,8 +8,6 @@ pub type Cost { pub readonly spent: Usd, pub readonly tied: Usd }
   // Nothing is paid for twice.
   claim 0 <= @tied <= @spent
 
-pub fn Cost.left(self) -> Usd { @spent - @tied }
-
 // Some tied money: what its sources pay, and what that takes off the budget.
 data Portion { due: Fine = 0, taken: Fine = 0 }
 

@@ -6,11 +6,12 @@ import printf
 import ./bill
 import ./folding { Threshold }
 import ./loading { Invalid }
-import ./money { dollars }
+import ./money { Usd, dollars }
 import ./publish { Occupied }
 import ./region { AreaId, Region }
 import ./sheet { Sheet }
 import ./site
+import ./tax { TracedTax }
 
 // Nothing is written until the figures have been loaded, and then only by replacing the site.
 claim before publish.replace_site(_, _) { loading.load returned _ }
@@ -21,6 +22,7 @@ data Options { command: Command }
 
 type Command =
   | check(data: cli.File)                         // check the figures, and print each sample bill
+  | costs(data: cli.File)                         // print what's tied, and where each tax goes
   | build(data: cli.File, site: cli.File, Build)  // write the site, in place of the last one
 
 data Build {
@@ -50,10 +52,38 @@ fn print_bills(region: Region) {
   for id: AreaId, area in region.areas {
     for home in region.homes {
       total = bill.bill_for(region, id, home.value).total()
-      Console.print(printf.replace_control_chars("{area.name}, {home.name}: {dollars(total)}"))
+      print_line("{area.name}, {home.name}: {dollars(total)}")
     }
   }
 }
+
+// Volunteers can compare these with the published budget.
+fn print_costs(region: Region) {
+  for at, cost in region.costs {
+    print_cost(region.budget.services[at].name, cost.spent, cost.tied)
+  }
+
+  print_cost("Total", region.costs.sum(cost => cost.spent), region.costs.sum(cost => cost.tied))
+  for traced in region.taxes {
+    print_line("{region.full_name(traced.tax)}: {destinations(region, traced)}")
+  }
+}
+
+fn print_cost(name: Str, spent: Usd, tied: Usd) {
+  print_line("{name}: {dollars(spent)} spent, {dollars(tied)} tied, {dollars(spent - tied)} left")
+}
+
+fn destinations(region: Region, traced: TracedTax) -> Text {
+  parts = traced.divide(tax.sample_amount)
+  List
+    .filled_by(parts.size, at => (traced.shares[at].service, parts[at]))
+    .filter(((_, amount)) => amount > 0)
+    .sorted()
+    .map(((service, amount)) => "{region.budget.services[service].name} {dollars(amount)}")
+    .join("; ")
+}
+
+fn print_line(text: Str) { Console.print(printf.replace_control_chars(text)) }
 
 fn build(region: Region, folder: Path, options: Build) {
   file_count = publish.replace_site(
@@ -74,10 +104,11 @@ fn build(region: Region, folder: Path, options: Build) {
 }
 
 fn run(command: Command) {
-  claim if command is :check(_) { publish.replace_site never called }
+  claim if command is :check(_) | :costs(_) { publish.replace_site never called }
 
   match command {
     :check(data) => print_bills(read_region(data.path()))
+    :costs(data) => print_costs(read_region(data.path()))
     :build(data, folder, options) => build(read_region(data.path()), folder.path(), options)
   }
 }

@@ -131,3 +131,187 @@ test "two builds at once don't mix their pages" with scenarios {
     check_concurrent("build data site --title One", "build data site --title Two", busy: ["busy"])
   })
 }
+
+// Replaces the small county with a town that has these files, and no transfers or revenues if
+// they're left out.
+fn with_town(files: [(Sheet, Text)], scene: fn()) {
+  with_tool(() => {
+    remove_file("data/revenues.csv")
+    write_file("data/funds.csv", "fund\nGeneral\n")
+    write_file("data/transfers.csv", "from,to,amount\n")
+    write_file("data/areas.csv", "area\nCenter\n")
+    write_file("data/districts.csv", "district,covers\nTown,*\n")
+    write_file("data/homes.csv", "home,value\nHouse,100000\n")
+    for (file, rows) in files {
+      write_file(
+        "data/{file.file()}",
+        "{file.header()}{if file is :taxes { ",raises" } else { "" }}\n{rows}",
+      )
+    }
+
+    scene()
+  })
+}
+
+fn expect_costs(lines: Str) {
+  expect run_command("costs data") == CommandResult { stdout: "{lines}\n" }
+}
+
+// Every command refuses the data in the same words, and prints nothing else.
+fn expect_refusal(beginning: Str) {
+  refusal = run_command("check data")
+  expect refusal.exit_code == 1 and refusal.stdout == "" and refusal.stderr.starts_with(beginning)
+  expect run_command("costs data") == refusal and run_command("build data site") == refusal
+}
+
+test "a levy that covers a service leaves the general tax nothing to pay there" with scenarios {
+  files: List<(Sheet, Text)> = [
+    (:services, "Police,Safety\nLibraries,Culture"),
+    (:spending, "General,Police,8000000\nGeneral,Libraries,2000000"),
+    (:taxes, "Town,General levy,8,General,,\nTown,Library levy,2,General,Libraries,2000000"),
+  ]
+  with_town(files, () => expect_costs("""
+    Police: $8,000,000.00 spent, $0.00 tied, $8,000,000.00 left
+    Libraries: $2,000,000.00 spent, $2,000,000.00 tied, $0.00 left
+    Total: $10,000,000.00 spent, $2,000,000.00 tied, $8,000,000.00 left
+    Town: General levy: Police $100.00
+    Town: Library levy: Libraries $100.00
+    """))
+}
+
+test "grants and fees come off the budget, and income with no earmark doesn't" with scenarios {
+  files: List<(Sheet, Text)> = [
+    (:services, "Police,Safety\nClinics,Health\nPool,Culture"),
+    (:spending, "General,Police,6000\nGeneral,Clinics,10000\nGeneral,Pool,2000"),
+    (
+      :revenues,
+      """
+        State health grant,General,"$9,000",Health
+        Pool fees,General,1000,Pool
+        Sales tax,General,3000,
+        """,
+    ),
+    (:taxes, "Town,General levy,5,General,,5000\nTown,Wellness levy,1,General,Clinics; Pool,"),
+  ]
+  with_town(files, () => expect_costs("""
+    Police: $6,000.00 spent, $0.00 tied, $6,000.00 left
+    Clinics: $10,000.00 spent, $9,000.00 tied, $1,000.00 left
+    Pool: $2,000.00 spent, $1,000.00 tied, $1,000.00 left
+    Total: $18,000.00 spent, $10,000.00 tied, $8,000.00 left
+    Town: General levy: Police $75.00; Clinics $12.50; Pool $12.50
+    Town: Wellness levy: Clinics $50.00; Pool $50.00
+    """))
+}
+
+test "tied money comes off a transfer that it crosses" with scenarios {
+  files: List<(Sheet, Text)> = [
+    (:services, "Police,Safety\nLibraries,Culture\nParks,Culture\nPool,Culture"),
+    (:funds, "General\nLeisure"),
+    (:spending, "General,Police,600\nLeisure,Libraries,500\nLeisure,Parks,300\nLeisure,Pool,200"),
+    (:transfers, "General,Leisure,400"),
+    (:revenues, "Pool fees,Leisure,200,Pool"),
+    (:taxes, "Town,General levy,5,General,,\nTown,Library levy,1,General,Libraries,250"),
+  ]
+  with_town(files, () => expect_costs("""
+    Police: $600.00 spent, $0.00 tied, $600.00 left
+    Libraries: $500.00 spent, $250.00 tied, $250.00 left
+    Parks: $300.00 spent, $0.00 tied, $300.00 left
+    Pool: $200.00 spent, $200.00 tied, $0.00 left
+    Total: $1,600.00 spent, $450.00 tied, $1,150.00 left
+    Town: General levy: Police $80.00; Libraries $9.09; Parks $10.91
+    Town: Library levy: Libraries $100.00
+    """))
+}
+
+test "tied sources take turns, the narrowest first and then revenues before taxes" with scenarios {
+  files: List<(Sheet, Text)> = [
+    (:services, "Police,Safety\nFire,Safety\nParks,Culture"),
+    (:spending, "General,Police,80\nGeneral,Fire,20\nGeneral,Parks,100"),
+    (:revenues, "Safety grant,General,25,Safety"),
+    (
+      :taxes,
+      """
+        Town,General levy,5,General,,
+        Town,Fire and parks levy,1,General,Fire; Parks,55
+        Town,Police levy,1,General,Police,50
+        """,
+    ),
+  ]
+  with_town(files, () => expect_costs("""
+    Police: $80.00 spent, $65.00 tied, $15.00 left
+    Fire: $20.00 spent, $15.00 tied, $5.00 left
+    Parks: $100.00 spent, $50.00 tied, $50.00 left
+    Total: $200.00 spent, $130.00 tied, $70.00 left
+    Town: General levy: Police $21.43; Fire $7.14; Parks $71.43
+    Town: Fire and parks levy: Fire $9.09; Parks $90.91
+    Town: Police levy: Police $100.00
+    """))
+}
+
+test "tied money doesn't come off a circle back to its own fund" with scenarios {
+  files: List<(Sheet, Text)> = [
+    (:services, "Courts,Safety\nPolice,Safety\nVehicle upkeep,Roads"),
+    (:funds, "General\nGarage"),
+    (:spending, "General,Courts,400\nGeneral,Police,400\nGarage,Vehicle upkeep,200"),
+    (:transfers, "General,Garage,200\nGarage,General,200"),
+    (:revenues, "Court fees,General,360,Courts"),
+    (:taxes, "Town,General levy,5,General,,"),
+  ]
+  with_town(files, () => expect_costs("""
+    Courts: $400.00 spent, $360.00 tied, $40.00 left
+    Police: $400.00 spent, $0.00 tied, $400.00 left
+    Vehicle upkeep: $200.00 spent, $0.00 tied, $200.00 left
+    Total: $1,000.00 spent, $360.00 tied, $640.00 left
+    Town: General levy: Courts $7.41; Police $74.07; Vehicle upkeep $18.52
+    """))
+}
+
+test "costs lists services in file order, and its tied column adds up" with scenarios {
+  files: List<(Sheet, Text)> = [
+    (:services, "Parks,Culture\nMuseum,Culture\nPool,Culture\nLibraries,Culture"),
+    (:spending, "General,Libraries,412020\nGeneral,Pool,343535\nGeneral,Parks,244445"),
+    (:revenues, "Gift,General,100,Culture"),
+    (:taxes, "Town,General levy,5,General,,"),
+  ]
+  with_town(files, () => expect_costs("""
+    Parks: $244,445.00 spent, $24.45 tied, $244,420.55 left
+    Museum: $0.00 spent, $0.00 tied, $0.00 left
+    Pool: $343,535.00 spent, $34.35 tied, $343,500.65 left
+    Libraries: $412,020.00 spent, $41.20 tied, $411,978.80 left
+    Total: $1,000,000.00 spent, $100.00 tied, $999,900.00 left
+    Town: General levy: Parks $24.45; Pool $34.35; Libraries $41.20
+    """))
+}
+
+test "a revenue that overdraws is refused with its file and line" with scenarios {
+  files: List<(Sheet, Text)> = [
+    (:services, "Police,Safety\nLibraries,Culture\nParks,Culture\nPool,Culture"),
+    (:funds, "General\nLeisure"),
+    (:spending, "General,Police,600\nLeisure,Libraries,500\nLeisure,Parks,300\nLeisure,Pool,200"),
+    (:transfers, "General,Leisure,400"),
+    (:revenues, "Pool fees,Leisure,200,Pool\nLibrary grant,General,400.01,Libraries"),
+    (:taxes, "Town,General levy,5,General,,"),
+  ]
+  with_town(files, () => expect_refusal("revenues.csv:3: this would overdraw"))
+}
+
+test "a fund that gets more than it pays out is refused by name" with scenarios {
+  files: List<(Sheet, Text)> = [
+    (:services, "Police,Safety\nLibraries,Culture\nParks,Culture\nPool,Culture"),
+    (:funds, "General\nLeisure"),
+    (:spending, "General,Police,600\nLeisure,Libraries,500\nLeisure,Parks,300\nLeisure,Pool,200"),
+    (:transfers, "General,Leisure,400"),
+    (:revenues, "Pool fees,Leisure,200,Pool\nRents,Leisure,100.01,"),
+    (:taxes, "Town,General levy,5,General,,\nTown,Culture levy,1,Leisure,,300"),
+  ]
+  with_town(files, () => expect_refusal(`taxes.csv: "Leisure" gets $0.01 more`))
+}
+
+test "costs leaves out a service that gets no cent of a tax's $100" with scenarios {
+  with_tool(() => {
+    write_file("data/revenues.csv", "source,fund,amount,earmark\nFees,General,19.99,Fire\n")
+    write_file("data/spending.csv", small_county(:spending).replace("Police,60", "Police,60000"))
+    expect run_command("costs data").stdout.lines()[4..]
+      == ["County: Levy: Police $99.97; Books $0.03", "City: Guard: Police $100.00"]
+  })
+}

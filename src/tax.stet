@@ -35,6 +35,9 @@ pub fn Tax.charge_on(self, value: Amount) -> Usd {
   @flat + money.tax_on(@taxed_value(value), @mills)
 }
 
+// A tax is described by where this much of it ends up.
+pub const sample_amount: Usd = 100
+
 // Shares become whole numbers on this scale, so that no rounding of a float can lose a cent.
 const weight_scale = 1e15
 

@@ -1,11 +1,9 @@
 // The page about one tax.
 import markup
-import ../money { Usd, percent, short_dollars }
+import ../money { percent, short_dollars }
 import ../region { TaxId }
-import ../tax { Tax, TracedTax }
+import ../tax { Tax, TracedTax, sample_amount }
 import ./layout { Site, amount_table, paragraph, share_row }
-
-const sample_amount: Usd = 100
 
 pub fn render(site: Site, id: TaxId) -> Html {
   traced = site.region.taxes[id]
