@@ -1,10 +1,17 @@
 // What each service costs, and how much of that is tied, in whole cents.
-import ./budget { Budget, ServiceId }
+import ./budget { Budget, FundId }
 import ./fine { Fine }
 import ./money { Usd }
-import ./tied { Draw }
+import ./tied { Draw, Source }
 
-pub type Cost { pub readonly spent: Usd, pub readonly tied: Usd }
+pub type Cost {
+  pub readonly spent: Usd,
+  pub readonly tied: Usd,
+
+  // Each of these adds up to `tied`, and leaves out what gets no cent.
+  pub readonly by_fund: Map<FundId, Usd>,
+  pub readonly by_source: Map<Source, Usd>,
+}
   // Nothing is paid for twice.
   claim 0 <= @tied <= @spent
 
@@ -22,11 +29,37 @@ pub fn of_services(budget: Budget, draws: [Draw]) -> List<Cost> {
     }
   }
 
-  for draw in draws { portions[Int(draw.service)].due += draw.due }
+  var own_draws = List.filled(budget.services.size, List<Draw>())
+  for draw in draws {
+    portions[Int(draw.service)].due += draw.due
+    own_draws[Int(draw.service)].push(draw)
+  }
 
   entered = fine.rounded_down(draws.sum(draw => draw.due))
   amounts = in_cents(entered, portions) else fail overdrawn(draws)
-  List.filled_by(spent.size, at => Cost { spent: spent[at], tied: amounts[at] })
+  List.filled_by(spent.size, at => Cost {
+    spent: spent[at],
+    tied: amounts[at],
+    by_fund: breakdown(amounts[at], own_draws[at].group_by(draw => draw.fund)),
+    by_source: breakdown(amounts[at], own_draws[at].group_by(draw => draw.source)),
+  })
+}
+
+// Divides a service's tied money among groups of its draws.
+fn breakdown<K: Key + Copy>(total: Usd, groups: Map<K, List<Draw>>) -> Map<K, Usd> {
+  portions = groups.map((_, draws) => Portion {
+    due: draws.sum(draw => draw.due),
+    taken: draws.sum(draw => draw.taken),
+  })
+
+  amounts = in_cents(total, portions) else panic("the total is their sum, rounded")
+
+  var found = Map<K, Usd>()
+  for at, key in groups.keys() {
+    if amounts[at] > 0 { found[key] = amounts[at] }
+  }
+
+  found
 }
 
 // Rounds portions by largest remainder, so that they add up to a total. Returns none if even

@@ -150,6 +150,56 @@ test "a fund's page keeps what it spends apart from what it passes on" {
   expect not library.contains("What it passes")
 }
 
+// The small county, with a grant and a levy that are tied, and a rent and a levy that aren't.
+fn tied_county_files(threshold: Threshold = 1) -> Map<Text, Text> {
+  files_of(
+    loading.load(file => match file {
+      :revenues => """
+        source,fund,amount,earmark,about
+        Rents,General,3,,
+        State <grant>,General,15,Books,For new <books>.
+        Fines,Library,5,Culture,
+        """
+      :taxes => """
+        district,tax,mills,fund,earmark,raises
+        County,Levy,5,General,,30
+        City,Guard,2,General,Safety,40.02
+        """
+      else => small_county(file)
+    }),
+    threshold,
+  )
+}
+
+test "a fund's page lists its revenues, and what its taxes raise" {
+  files = tied_county_files()
+  general = page_at(files, "funds/general.html")
+  expect rows_in(general, "Its other revenues") == [
+    "State <grant> For new <books>. It's earmarked for: Books. $15.00",
+    "Rents $3.00",
+    "Total $18.00",
+  ]
+  expect between(general, "<li>", "</li>").map(item => words_in(item))
+    == ["County: Levy It raises $30 a year.", "City: Guard It raises $40.02 a year."]
+  expect amounts_in(page_at(files, "funds/library.html"), "Its other revenues") == [5, 5]
+  expect not page_at(county_files(), "funds/general.html").contains("other revenues")
+}
+
+test "a fund's page shows how much of each spending and transfer is tied" {
+  files = tied_county_files()
+  (general, library) = (page_at(files, "funds/general.html"), page_at(files, "funds/library.html"))
+  expect rows_in(general, "What it spends") == [
+    "Police $30.02 tied, $29.98 left $60.00",
+    "Fire $10.00 tied, $10.00 left $20.00",
+    "Total $80.00",
+  ]
+  expect rows_in(general, "What it passes to other funds")[0]
+    == "Library $15.00 tied, $5.00 left $20.00"
+  expect rows_in(library, "What it gets from other funds")[0]
+    == "General $15.00 tied, $5.00 left $20.00"
+  expect rows_in(library, "What it spends")[0] == "Books $20.00 tied, $30.00 left $50.00"
+}
+
 test "the total of the budgets leaves out transfers" {
   page = page_at(county_files(), "how-it-works.html")
   expect page.contains("spend $130. They also pass $20")
@@ -241,7 +291,11 @@ fn site_of(county: County, threshold: Threshold = 1) -> Map<Text, Text> {
 
 // Returns the words of some HTML, with one space between each two.
 fn words_in(html: Str) -> Text {
-  text = between(">{html}<", ">", "<").join(" ").replace("&lt;", "<").replace("&gt;", ">")
+  text = between(">{html}<", ">", "<")
+    .join(" ")
+    .replace("&lt;", "<")
+    .replace("&gt;", ">")
+    .replace("&#39;", "'")
   text.words().list().join(" ")
 }
 

@@ -4,8 +4,10 @@ import ./flow { Outlet, Routes }
 import ./money { Amount, Mills, Usd }
 import ./region { DistrictId }
 
-// The purposes of an earmarked tax, as the volunteers worded them and as services.
+// The purposes of an earmarked tax or revenue, as the volunteers worded them and as services.
 pub data Earmark { purposes: List<Text>, services: List<ServiceId> }
+
+pub fn Earmark.sentence(self) -> Text { "It's earmarked for: {@purposes.join("; ")}." }
 
 pub data Tax {
   name: Text,

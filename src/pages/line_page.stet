@@ -73,7 +73,7 @@ fn payment_row(site: Site, trails: Trails, sample: Sample, payment: Payment) -> 
 
   var share = "{percent(payment.amount, charge.amount)} of the {dollars(charge.amount)} that this tax charges."
   if site.region.taxes[payment.tax].tax.earmark is some(earmark) {
-    share.add(" It's earmarked for: {earmark.purposes.join("; ")}.")
+    share.add(" {earmark.sentence()}")
   }
 
   link = site.tax_link(:receipt, payment.tax)

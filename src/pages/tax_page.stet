@@ -35,7 +35,7 @@ fn rate_of(levied: Tax) -> Text {
 
 fn earmark_of(traced: TracedTax) -> Text {
   earmark = traced.tax.earmark else return ""
-  purposes = "It's earmarked for: {earmark.purposes.join("; ")}."
+  purposes = earmark.sentence()
   if not traced.is_mixed { return purposes }
   "{purposes} That fund also pays for other things, which get none of this tax."
 }
