@@ -200,6 +200,32 @@ test "a fund's page shows how much of each spending and transfer is tied" {
   expect rows_in(library, "What it spends")[0] == "Books $20.00 tied, $30.00 left $50.00"
 }
 
+test "a line's page gives its service's budget, and the tied sources that help pay for it" {
+  files = tied_county_files()
+  books = page_at(files, "receipts/farms/house/line-books.html")
+  expect words_in(books)
+    .contains("Its whole budget is $50 a year. Tied money pays for $20 of that, which leaves $30.")
+  expect rows_in(books, "Tied money in its budget")
+    == ["State <grant> Paid into General $15.00", "Fines Paid into Library $5.00", "Total $20.00"]
+  expect rows_in(page_at(files, "receipts/town/house/line-police.html"), "Tied money in its budget")
+    == ["City: Guard $30.02", "Total $30.02"]
+
+  untied = page_at(county_files(), "receipts/town/house/line-fire.html")
+  expect untied.contains("Its whole budget is $20 a year.") and not untied.contains("Tied")
+}
+
+test "a folded line's page gives the budget of each service in it" {
+  page = page_at(tied_county_files(threshold: 25), "receipts/town/house/line-everything-else.html")
+  expect between(page, "<h2>", "</h2>") == ["Fire", "Books"]
+  expect between(page, "whole budget is ", " ") == ["$20", "$50"]
+}
+
+test "how it works explains tied money, and says how much there is" {
+  words = words_in(page_at(tied_county_files(), "how-it-works.html"))
+  expect words.contains("Tied money comes off first")
+    and words.contains("have $60.02 of tied money")
+}
+
 test "the total of the budgets leaves out transfers" {
   page = page_at(county_files(), "how-it-works.html")
   expect page.contains("spend $130. They also pass $20")
@@ -584,4 +610,54 @@ test "a link to a tax, a fund, a line or a receipt has the heading of the page t
       expect heading_of(page_behind(files, link)) == link.cut('>').1
     }
   }
+}
+
+type GrantAmount = Usd where 0 <= it <= 10
+data Grant { fund: fixtures.FundNumber, amount: GrantAmount, services: [fixtures.ServiceNumber; 3] }
+type Grants = List<Grant> where it.size <= 8
+
+// Every fund of a generated county spends at least $100 on each service, so it has room for these.
+test "the pages count each grant once, only toward its purposes, and change no bill" (
+  seed: u32,
+  grants: Grants,
+) {
+  // A bill that's large enough has a line for nearly every service.
+  var county = counties.generate(seed)
+  county.homes = [1_000_000_000_000]
+  county.taxes[0] = counties.Levy { fund: 0, mills: 1000, exemption: 0, flat: 0, earmark: [] }
+  revenues = List.filled_by(grants.size, n => {
+    earmark = grants[n].services.map(service => "Service {service}").join(";")
+    "\nGrant {n},Fund {grants[n].fund},{grants[n].amount},{earmark}"
+  })
+
+  files = files_of(
+    loading.load(
+      file => county.text_of(file) + if file is :revenues { revenues.join("") } else { "" }
+    ),
+    0,
+  )
+  expect page_at(files, "index.html") == page_at(site_of(county), "index.html")
+
+  var all_tied = Usd(0)
+  for service in 0..service_count {
+    page = page_at(files, "receipts/area-0/home-0/line-service-{service}.html")
+    expect page.contains(
+      "budget is {short_dollars(county.spending.sum(fund => fund[service]))} a year"
+    )
+
+    var by_source = Usd(0)
+    for row in rows_in(page, "Tied money in its budget").filter(row => row.starts_with("Grant")) {
+      expect grants[number_after(row, "Grant")].services.has(service)
+      by_source += dollars_of(row.cut_last(' ').1 else panic("a row ends with its amount"))
+    }
+
+    by_fund = numbers(fund_count)
+      .flat_map(fund => rows_in(page_at(files, "funds/fund-{fund}.html"), "What it spends"))
+      .filter(row => row.starts_with("Service {service} ") and row.contains(" tied"))
+      .sum(row => dollars_of(row.words().list()[2]))
+    expect by_fund == by_source
+    all_tied += by_source
+  }
+
+  expect all_tied == grants.sum(grant => Usd(grant.amount))
 }

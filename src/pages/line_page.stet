@@ -2,15 +2,18 @@
 import markup
 import ../bill { Payment }
 import ../budget { ServiceId }
+import ../costs { Cost }
 import ../flow { Outlet, Routes }
-import ../money { dollars, percent }
+import ../money { dollars, percent, short_dollars }
 import ../receipt { Item, Line }
 import ../region { TaxId }
+import ../tied { Source }
 import ./layout { Level, Site, amount_table, aside, paragraph }
 import ./receipt_page { Sample }
 
-// How each tax reaches each service. That's the same for every home, so it's written just once.
-pub type Trails { by_payment: Map<(TaxId, ServiceId), List<Html>> }
+// How each tax reaches each service, and what else pays for it. That's the same for every home, so
+// it's written just once.
+pub type Trails { by_payment: Map<(TaxId, ServiceId), List<Html>>, budgets: List<Html> }
 
 pub fn Trails.new(site: Site) -> Trails {
   var by_payment = Map<(TaxId, ServiceId), List<Html>>()
@@ -20,7 +23,31 @@ pub fn Trails.new(site: Site) -> Trails {
     }
   }
 
-  Trails { by_payment }
+  Trails { by_payment, budgets: site.region.costs.map(cost => budget_section(site, cost)) }
+}
+
+fn budget_section(site: Site, cost: Cost) -> Html {
+  budget = "Its whole budget is {short_dollars(cost.spent)} a year."
+  if cost.tied == 0 { return paragraph(budget) }
+
+  rows = cost.by_source.entry_list()
+    .sorted_by(entry => -entry.value)
+    .map(entry => layout.amount_row(source_label(site, entry.key), entry.value))
+  """
+    <p>{budget} Tied money pays for {short_dollars(cost.tied)} of that, which leaves
+    {short_dollars(cost.spent - cost.tied)}.</p>
+    {amount_table("Tied money in its budget", rows, cost.tied)}
+    """
+}
+
+fn source_label(site: Site, source: Source) -> Html {
+  match source {
+    :tax(id) => site.tax_link(:receipt, id)
+    :revenue(id) => {
+      revenue = site.region.revenues[id]
+      "{revenue.name}<small>Paid into {site.fund_link(:receipt, revenue.fund)}</small>"
+    }
+  }
 }
 
 fn trail(site: Site, routes: Routes, outlet: Outlet) -> Html {
@@ -62,6 +89,7 @@ fn item_section(site: Site, trails: Trails, sample: Sample, item: Item, is_folde
     {heading}
     {paragraph(service.about)}
     {amount_table("Taxes that pay for it", rows, item.amount)}
+    {trails.budgets[Int(item.service)]}
     """
 }
 
