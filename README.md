@@ -7,11 +7,15 @@ area, with a page for every line, tax and fund.
 
     stet release -o out/tax-receipts
     out/tax-receipts check example
+    out/tax-receipts costs example
     out/tax-receipts build example site --title "Alder County Tax Receipts"
 
 `check` reports mistakes by file and line, or else prints each sample bill, to compare with real
-ones. `build` writes the site: open site/index.html, or copy the folder to any web host. Items under
-1% of a bill are folded into groups. `--fold-below 2.5` changes that share, and 0 folds nothing.
+ones. `costs` reports the same mistakes, or else prints figures to compare with the published budget:
+what's spent, tied and left of each service, and where each $100 of each tax ends up.
+
+`build` writes the site: open site/index.html, or copy the folder to any web host. Items under 1% of
+a bill are folded into groups. `--fold-below 2.5` changes that share, and 0 folds nothing.
 
 A build replaces the last one whole, along with any edits to its pages. It refuses a folder that has
 any other file in it, but may lose one that's saved there while it runs. The exit code is 1 for a
@@ -19,7 +23,8 @@ mistake in the data, 2 for a wrong command or a file that can't be read, 3 if th
 saved, and 101 if what it prints can't be written.
 
 ## The data
-Copy example/, which is a made-up county, and edit its eight files. Save them as "CSV UTF-8".
+Copy example/, which is a made-up county, and edit its nine files. Save them as "CSV UTF-8". You
+may leave out revenues.csv.
 
 | File | One row for each | Columns | Optional columns |
 |-|-|-|-|
@@ -27,19 +32,49 @@ Copy example/, which is a made-up county, and edit its eight files. Save them as
 | funds.csv | public fund | fund | about |
 | spending.csv | service that a fund pays for | fund, service, amount | |
 | transfers.csv | payment from one fund to another | from, to, amount | |
+| revenues.csv | other income of a fund, such as a fee or a grant | source, fund, amount, earmark | about |
 | areas.csv | place whose homes pay the same districts | area | about |
 | districts.csv | city, county or special district | district, covers | about |
-| taxes.csv | tax of a district | district, tax, mills, fund, earmark | exemption, flat, about |
+| taxes.csv | tax of a district | district, tax, mills, fund, earmark | exemption, flat, raises, about |
 | homes.csv | sample home | home, value | |
 
 - `covers` lists areas with `;` between them, or is `*` for all of them.
 - A tax charges `mills` dollars for each $1,000 of a home's assessed `value` above its `exemption`,
   plus any `flat` amount. A rate of 1.2% is 12 mills. It's paid into `fund`.
-- `earmark` lists the services or groups that a tax is for, with `;` between them. Leave it blank
-  for a tax that may pay for anything.
+- `earmark` lists the services or groups that a tax or a revenue is for, with `;` between them. Leave
+  it blank for money that may pay for anything.
+- `raises` is what a tax brings in altogether in a year. A fund's incoming transfers, revenues and
+  `raises` together can't exceed what it pays out.
 - Enter a transfer once, in transfers.csv, and not as spending. Money leaves a fund in proportion to
   its spending and transfers, and funds may pay each other in a circle.
 - `about` is shown on the site. Any file may also have a `notes` column, which isn't.
+
+## Tied money
+A revenue or a `raises` is *tied* if it's above 0 and has an earmark. It comes off the budget first,
+so that residents see what their other taxes really have to pay for. Other revenues and `raises`
+change no share, and none changes a bill's total.
+
+1. Tied sources come off one at a time, starting with those whose earmarks allow the fewest
+   services. Among equals, revenues go before taxes, each in file order.
+2. Each is divided among its purposes in proportion to how much of its fund's money reaches them,
+   through what's left of the budget at its turn. Receipts divide a tied tax in that way too.
+3. It comes off the spending that it pays for, and off each transfer every time it crosses it,
+   except on trips that circle back to its own fund.
+4. It's refused if it would overdraw any spending or transfer, or reaches none of its purposes.
+   Anything left or overdrawn by under half a cent is exactly used up, unless those overdrafts make
+   a whole cent that no service can hold (see NOTES.md).
+5. Every other tax is followed through what's left at the end, and is refused if that has nothing it
+   may pay for.
+
+In the example:
+- Restaurant permits cover the whole $310,000 of inspections, so those are on nobody's receipt.
+- A state grant pays $1.7M of the clinics' $2.6M, so the county's levy only sees the other $900,000.
+- The federal grant and the meal sales are each for one service. They come off before the state aid
+  and the operating levy, which are for any of the schools' services.
+- The fire levy's `raises` is tied to public safety. Part of it crosses the transfer to the
+  Emergency Services Fund, and comes off that too.
+- The sales taxes and the general levies' `raises` have no earmark. They're shown on their funds'
+  pages, and change no share.
 
 ## What's proved, and what's tested
 These are proved of the bills and receipts that the program works out, for any data that it loads:

@@ -39,9 +39,12 @@ write("districts", "district,covers", (
     f"D{n}," + ("*" if n < 3 else ";".join(f"A{a}" for a in random.sample(range(areas), 6)))
     for n in range(districts)
 ))
-write("taxes", "district,tax,mills,fund,earmark", (
-    f"D{n},{name},{random.uniform(0.1, 5):.6f},F{random.randrange(funds)},{earmark}"
+write("taxes", "district,tax,mills,fund,earmark,raises", (
+    f"D{n},{name},{random.uniform(0.1, 5):.6f},F{random.randrange(funds)},{earmark},1000"
     for n in range(districts) for name, earmark in (("General", ""), ("Special", f"G{n % 12}"))
+))
+write("revenues", "source,fund,amount,earmark", (
+    f"Grant,F{n},1234.56,G{n % 12}" for n in range(funds)
 ))
 write("homes", "home,value", ["Small,123456.78", "Largest,1000000000000"])
 
@@ -51,3 +54,7 @@ assert len(receipts) == 2 * areas
 for receipt in receipts:
     lines, charges = map(cents_in, receipt.read_text(encoding="utf-8").split("Who charges it"))
     assert sum(lines[:-1]) == lines[-1] == sum(charges[:-1]) == charges[-1] > 0, receipt
+
+costs = subprocess.run([os.environ["PROGRAM"], "costs", "data"], check=True, capture_output=True)
+entered = 123_456 * funds + 100_000 * districts
+assert f"${entered // 100:,}.{entered % 100:02} tied" in costs.stdout.decode().splitlines()[services]

@@ -7,6 +7,11 @@ example="$(dirname "$0")/../example"
 "$PROGRAM" check "$example" > bills
 grep -qxF 'Millbrook Riverside, Typical house: $4,435.85' bills
 
+# Permits cover the inspections, so no tax pays for them.
+"$PROGRAM" costs "$example" > costs
+grep -qxF 'Restaurant inspections: $310,000.00 spent, $310,000.00 tied, $0.00 left' costs
+test "$(grep -c 'Restaurant inspections' costs)" = 1
+
 # A web server can read the pages, and a real .git folder or link in the site stops a build.
 umask 022
 "$PROGRAM" build "$example" site > /dev/null
