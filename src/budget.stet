@@ -36,6 +36,23 @@ pub fn Fund.paid_out(self) -> Usd { @spent() + @passed_on() }
 // Transfers are left out, since the fund that gets one counts it when it spends it.
 pub fn Budget.spent(self) -> Usd { @funds.sum(fund => fund.spent()) }
 
+pub spec fn Budget.fund_names(self) -> [Text] { @funds.map(fund => fund.name) }
+
+pub spec fn Budget.spent_on(self, service: Int) -> Usd {
+  @funds.sum(fund => fund.spent_on(service))
+}
+
+pub spec fn Fund.spent_on(self, service: Int) -> Usd {
+  @spending.sum(item => if Int(item.service) == service { item.amount } else { 0 })
+}
+
+// Whether tied money leaves any of a service's spending unpaid.
+pub spec fn Budget.has_left(self, service: ServiceId) -> Bool {
+  any fund in @funds {
+    any item in fund.spending { item.service == service and item.tied < fine.of(item.amount) }
+  }
+}
+
 // Returns what each fund gets from the others.
 pub fn Budget.received(self) -> SideTable<FundId, Usd> {
   var received = SideTable<FundId, Usd>.filled(@funds, 0)

@@ -15,15 +15,43 @@ pub type Cost {
   // Nothing is paid for twice.
   claim 0 <= @tied <= @spent
 
+pub spec fn are_costs_of(costs: [Cost], budget: Budget) -> Bool {
+  costs.size == budget.services.size
+    and every at, cost in costs { cost.spent == budget.spent_on(at) }
+}
+
 // Some tied money: what its sources pay, and what that takes off the budget.
 data Portion { due: Fine = 0, taken: Fine = 0 }
 
 // Returns the cost of each service, from a budget that these draws have come off.
 pub fn of_services(budget: Budget, draws: [Draw]) -> List<Cost> {
+  claim if succeeds { are_costs_of(result, budget) }
+
+  // Rounding neither adds a cent nor loses one.
+  claim if succeeds {
+    result.sum(cost => cost.tied) == fine.rounded_down(draws.sum(draw => draw.due))
+  }
+
   var spent = List.filled(budget.services.size, Usd(0))
   var portions = List.filled(budget.services.size, Portion {})
-  for fund in budget.funds {
-    for item in fund.spending {
+  for done, fund in budget.funds {
+    invariant every at, amount in spent { portions[at].taken <= amount.units * fine.cent }
+    invariant every at, amount in spent {
+      amount == budget.funds[..done].sum(each => each.spent_on(at))
+    }
+
+    for items_done, item in fund.spending {
+      invariant every at, amount in spent { portions[at].taken <= amount.units * fine.cent }
+      invariant every at, amount in spent {
+        amount
+          == budget.funds[..done].sum(each => each.spent_on(at))
+            + fund.spending[..items_done].sum(each => if Int(each.service) == at {
+              each.amount
+            } else {
+              0
+            })
+      }
+
       spent[Int(item.service)] += item.amount
       portions[Int(item.service)].taken += item.tied
     }
@@ -31,6 +59,8 @@ pub fn of_services(budget: Budget, draws: [Draw]) -> List<Cost> {
 
   var own_draws = List.filled(budget.services.size, List<Draw>())
   for draw in draws {
+    invariant every at, amount in spent { portions[at].taken <= amount.units * fine.cent }
+
     portions[Int(draw.service)].due += draw.due
     own_draws[Int(draw.service)].push(draw)
   }

@@ -42,12 +42,15 @@ pub fn Routes.to(self, fund: FundId) -> List<FundId> {
 // Returns everywhere that money paid into `source` is spent. The shares add up to 1, unless none of
 // it is ever spent. The budget has to be free of gaps.
 pub fn outlets(budget: Budget, source: FundId) -> List<Outlet> {
+  claim every outlet in result { budget.has_left(outlet.service) }
+
   funds = Routes.from(budget, source).previous.keys()
   concentrations = steady_state(reduced(rates_between(budget, funds)))
 
   var found = List<Outlet>()
   for at, fund in funds {
     for item in budget.funds[fund].spending {
+      if item.left() == 0 { continue }
       share = concentrations[at] * float_dollars(item.left())
       if share > 0 { found.push(Outlet { fund, service: item.service, share }) }
     }
@@ -64,12 +67,21 @@ pub fn outlets(budget: Budget, source: FundId) -> List<Outlet> {
 // A spending or a transfer, by its position in its fund, and how much of some money it gets.
 pub data Leg { fund: FundId, at: Int, weight: F64 }
 
+pub spec fn Leg.is_spent_on(self, purposes: Set<ServiceId>, budget: Budget) -> Bool {
+  fund = budget.funds.get(Int(@fund)) else return false
+  fund.spending.get(@at) is some(item) and purposes.has(item.service)
+}
+
 // The way that earmarked money takes. A spending's weight is relative to the others'. A transfer's
 // is how often a dollar crosses it on average, after it leaves its own fund for the last time.
 pub data Passage { spending: List<Leg>, transfers: List<Leg> }
 
 // Follows the part of `source`'s money that ends up on these purposes, if any of it does.
 pub fn passage(budget: Budget, source: FundId, purposes: Set<ServiceId>) -> Passage? {
+  claim if result is some(found) {
+    found.spending.size > 0 and every leg in found.spending { leg.is_spent_on(purposes, budget) }
+  }
+
   funds = Routes.from(budget, source).previous.keys()
   rates = reduced(rates_between(budget, funds))
   concentrations = steady_state(rates)

@@ -6,7 +6,7 @@ import ./money { Usd, dollars }
 import ./region { Area, AreaId, District, DistrictId, Home, Region, Revenue, RevenueId, TaxId }
 import ./sheet { Names, Problem, Row, Sheet }
 import ./tax { Earmark, Tax }
-import ./tied { Source }
+import ./tied { Source, spares_general_taxes }
 
 // The mistakes in the first file that has any. Later files refer to its names, so their errors
 // would mostly be echoes.
@@ -47,6 +47,13 @@ spec fn only_changes(file: Sheet, before: Region, after: Region) -> Bool {
     and (file is :areas or after.areas == before.areas)
     and (file is :districts or after.districts == before.districts)
     and (file is :taxes or identical(after.taxes, before.taxes))
+    and identical(after.costs, before.costs)
+}
+
+// Whether all the tied money that was entered is counted once, within each service's spending.
+spec fn has_costs(region: Region) -> Bool {
+  costs.are_costs_of(region.costs, region.budget)
+    and region.costs.sum(cost => cost.tied) == tied.entered_in(region)
 }
 
 spec fn has_read_districts(region: Region) -> Bool {
@@ -59,6 +66,7 @@ spec fn has_read_taxes(region: Region) -> Bool {
 
 pub fn load<E>(text_of: fn(Sheet) -> Text fails E) -> Region {
   claim if succeeds { has_read_districts(result) and has_read_taxes(result) }
+  claim if succeeds { has_costs(result) and spares_general_taxes(result) }
   claim if succeeds { sheet.rows_of never failed and Loader.add_rows never failed }
 
   var loader = Loader {}
@@ -67,6 +75,9 @@ pub fn load<E>(text_of: fn(Sheet) -> Text fails E) -> Region {
     invariant if done > Int(Sheet.districts) { has_read_districts(loader.region) }
     invariant if done <= Int(Sheet.taxes) { loader.region.taxes.is_empty() }
     invariant if done > Int(Sheet.taxes) { has_read_taxes(loader.region) }
+    invariant if done > Int(Sheet.taxes) {
+      has_costs(loader.region) and spares_general_taxes(loader.region)
+    }
 
     text = text_of(file)
     rows = sheet.rows_of(file, text) catch problem { fail Invalid { problems: [problem] } }
@@ -82,6 +93,7 @@ fn Loader.add_rows(edit self, file: Sheet, rows: [Row]) {
   proved require if file is :taxes { @region.taxes.is_empty() }
   claim if succeeds and file is :districts { has_districts(@region, rows) }
   claim if succeeds and file is :taxes { has_taxes(@region, rows) }
+  claim if succeeds and file is :taxes { spares_general_taxes(@region) }
   claim only_changes(file, old @region, @region)
 
   // A mistake that was found in a row or in the whole file is never passed over.
@@ -97,6 +109,7 @@ fn Loader.add_rows(edit self, file: Sheet, rows: [Row]) {
   for done, row in rows {
     invariant if problems.is_empty() and file is :districts { has_districts(@region, rows[..done]) }
     invariant if problems.is_empty() and file is :taxes { has_taxes(@region, rows[..done]) }
+    invariant if problems.is_empty() and file is :taxes { spares_general_taxes(@region) }
     invariant only_changes(file, old @region, @region)
     invariant if problems.is_empty() { Loader.add_row never failed }
     invariant Loader.add_row.calls.size == done
@@ -138,6 +151,10 @@ fn Loader.add_row(edit self, file: Sheet, row: Row) {
 }
 
 fn Loader.take_off_tied_money(edit self) {
+  proved require spares_general_taxes(@region)
+  claim tied.has_same_entries(@region, old @region)
+  claim if succeeds { has_costs(@region) and spares_general_taxes(@region) }
+
   {
     draws = tied.take_off(edit @region)
     @region.costs = costs.of_services(@region.budget, draws)
@@ -236,7 +253,14 @@ fn Loader.add_tax(edit self, row: Row) {
   claim if succeeds {
     @region.taxes.last() is some(traced)
       and identical(@region.taxes, old @region.taxes + [traced])
-      and meaning.is_tax_of(row, traced.tax, @region.districts, @region.budget)
+      and traced.pays_what_is_left(@region.budget)
+      and meaning.is_tax_of(
+        row,
+        traced.tax,
+        @region.districts,
+        @region.budget.fund_names(),
+        @region.budget.services,
+      )
   }
 
   district = @district_names.look_up(row, row.required("district"))

@@ -1,5 +1,5 @@
 // What the volunteers' rows mean, in README.md's terms. The loader's claims are stated with these.
-import ./budget { Budget, Service, ServiceId }
+import ./budget { Service, ServiceId }
 import ./money { Amount }
 import ./region { Area, AreaId, District, Region }
 import ./sheet { Row, key_of }
@@ -85,16 +85,27 @@ spec fn has_earmark_of(row: Row, levied: Tax, services: [Service]) -> Bool {
     and are_surely_meant(purposes, earmark.services, services)
 }
 
-pub spec fn is_tax_of(row: Row, levied: Tax, districts: [District], budget: Budget) -> Bool {
+pub spec fn is_tax_of(
+  row: Row,
+  levied: Tax,
+  districts: [District],
+  funds: [Text],
+  services: [Service],
+) -> Bool {
   opaque
 
   district = districts.get(Int(levied.district)) else return false
-  fund = budget.funds.get(Int(levied.fund)) else return false
+  fund = funds.get(Int(levied.fund)) else return false
   levied.name == row.text_or_blank("tax")
     and key_of(district.name) == key_of(row.text_or_blank("district"))
-    and key_of(fund.name) == key_of(row.text_or_blank("fund"))
+    and key_of(fund) == key_of(row.text_or_blank("fund"))
     and has_rate_of(row, levied)
-    and has_earmark_of(row, levied, budget.services)
+    and has_earmark_of(row, levied, services)
+    and if row.has("raises") {
+      money.parse_amount(row.text_or_blank("raises")) == levied.raises
+    } else {
+      levied.raises is none
+    }
 }
 
 // Whether the region has a district for each of these rows, in order, and no other.
@@ -106,6 +117,12 @@ pub spec fn has_districts(region: Region, rows: [Row]) -> Bool {
 // Whether the region has a tax for each of these rows, in order, and no other.
 pub spec fn has_taxes(region: Region, rows: [Row]) -> Bool {
   region.taxes.size == rows.size and every at, traced in region.taxes {
-    is_tax_of(rows[at], traced.tax, region.districts, region.budget)
+    is_tax_of(
+      rows[at],
+      traced.tax,
+      region.districts,
+      region.budget.fund_names(),
+      region.budget.services,
+    )
   }
 }

@@ -57,11 +57,16 @@ pub type TracedTax {
   claim @shares.size > 0
   claim every share in @shares { @tax.may_pay_for(share.service) }
 
+// Whether the tax pays nothing toward a service that's wholly covered.
+pub spec fn TracedTax.pays_what_is_left(self, budget: Budget) -> Bool {
+  every share in @shares { budget.has_left(share.service) }
+}
+
 // Returns none if the tax's fund never pays for anything that the tax may pay for.
 //
 // An earmarked tax is divided as that part of its fund's money is which ends up on its purposes.
 pub fn trace_tax(budget: Budget, tax: Tax) -> TracedTax? {
-  claim if result is some(traced) { traced.tax == tax }
+  claim if result is some(traced) { traced.tax == tax and traced.pays_what_is_left(budget) }
 
   everywhere = flow.outlets(budget, tax.fund)
   var outlets = everywhere.filter(outlet => tax.may_pay_for(outlet.service))
@@ -82,7 +87,7 @@ pub fn trace_tax(budget: Budget, tax: Tax) -> TracedTax? {
 // Follows the tax again, now that tied money has come off the budget. Its fund still pays for what
 // it did, so `is_mixed` stays.
 pub fn TracedTax.retraced(self, budget: Budget) -> TracedTax? {
-  claim if result is some(traced) { traced.tax == @tax }
+  claim if result is some(traced) { traced.tax == @tax and traced.pays_what_is_left(budget) }
 
   TracedTax { ..try trace_tax(budget, @tax), is_mixed: @is_mixed }
 }
