@@ -156,3 +156,32 @@ test "many small sources use up a huge spending exactly" {
     other: [(:spending, "Library,Fire,1000000000000\n")],
   }) == ["60", "20", "20", "50", "0"]
 }
+
+test "a tax isn't lost down a transfer to a fund whose last crumbs were used up" {
+  // The gift leaves a cent of the transfer, and a third of a cent of each thing that it leads to.
+  expect shares_with(Additions {
+    revenues: "Gift,General,2.99,Arts\n",
+    other: [
+      (:services, "Dance,Arts\nMusic,Arts\nMurals,Arts\n"),
+      (:funds, "Trust\n"),
+      (:spending, "Trust,Dance,1\nTrust,Music,1\nTrust,Murals,1\n"),
+      (:transfers, "General,Trust,3\n"),
+    ],
+  })[0] == "Police 60.00, Fire 20.00, Books 20.00"
+}
+
+test "tied money far down a chain of funds is taken off or refused, however small its share" {
+  far = each(95..120)
+  chain = List.filled_by(120, n => n)
+  problems = problems_with(Additions {
+    revenues: "Gift,F0,0.01,S{far}\n",
+    other: [
+      (:services, chain.map(n => "S{n},Far\n").join("")),
+      (:funds, chain.map(n => "F{n}\n").join("")),
+      (:spending, chain.map(n => "F{n},S{n},999000\n").join("")),
+      (:transfers, chain[1..].map(n => "F{n - 1},F{n},1000\n").join("")),
+    ],
+  })
+
+  expect problems == "no problem" or (far > 100 and problems.contains("nothing left to pay for"))
+}
