@@ -27,6 +27,8 @@
   message. That gap is about a sixth of a large build's time, and more on a slow disk.
 - Any plain file with the name of one of the last build's files is replaced with no message, even a
   volunteer's own style.css or index.html. So is an empty folder.
+- Each tied source is followed on its own, through every fund that it can reach. With 400 funds that
+  all pay each other and a grant in each, that takes under a second. With 1,200 it takes 20.
 
 ## Other rules
 - Each tax is rounded to the nearest cent, with half a cent rounded up. Its cents are then divided

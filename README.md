@@ -86,22 +86,33 @@ These are proved of the bills and receipts that the program works out, for any d
 - A bill has each tax of the districts that cover its area once, at the amount described above, and
   has no charge or payment from any other. A district covers just the areas that its row names.
 - There's one district for each row of districts.csv, and one tax for each row of taxes.csv, with
-  that row's district, fund, rate, exemption and flat amount.
+  that row's district, fund, rate, exemption, flat amount and `raises`. Taking tied money off changes
+  none of them, so revenues and `raises` never change a bill's total.
+
+These are proved of tied money, for any data that it loads:
+- A service's tied money is never more than all the funds spend on it.
+- The services' tied money adds up to the tied revenues and `raises`, to the cent.
+- Each tied source is divided only among the services in its earmark. Reading a revenue's row, and
+  taking each part off the right spending, are only tested.
+- A tax with no earmark has no share in a service whose spending has all been used up.
 
 And these are proved of the commands:
-- If any row or file of the data is refused, nothing is written. `check` never writes.
+- If any row or file of the data is refused, nothing is written. `check` and `costs` never write.
 - A build writes nothing unless all that it found in the site's folder is a folder, or a plain file
   on the last build's list.
 
 Those proofs start once a file has been split into cells, and stop at the amounts, before they're
-put on a page. These are only tested:
+printed or put on a page. These are only tested:
 - Splitting the files into cells, reading a number, and whether two spellings are the same name.
-- Loading the other six files, finding each kind of mistake, and accepting data that has none.
+- Loading the other seven files, finding each kind of mistake, and accepting data that has none.
 - How much of a tax each service gets after transfers. That's compared with two models, and with the
   rule that following all of a budget's money gives each service exactly its budget.
+- The order of tied sources, how much each takes off each spending and transfer, which are refused,
+  and which cents are rounded up. What `costs` prints is compared with a model in fractions.
 - Which items are small enough to be folded.
 - What the pages say, and their links. Generated counties are followed from their files to the front
-  page, the receipts, each charge's working, and the pages of lines, taxes and funds.
+  page, the receipts, each charge's working, and the pages of lines, taxes and funds. That
+  includes dividing a service's tied money among its funds and its sources.
 - That a build finds everything in the site's folder, including links and hidden folders, that it
   writes and reads its list of files correctly, and that it looks again once the pages are written.
 - That a build leaves the old site or the new one after a crash, a power cut or a failing disk.
