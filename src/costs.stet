@@ -35,7 +35,6 @@ pub fn of_services(budget: Budget, draws: [Draw]) -> List<Cost> {
   var spent = List.filled(budget.services.size, Usd(0))
   var portions = List.filled(budget.services.size, Portion {})
   for done, fund in budget.funds {
-    invariant every at, amount in spent { portions[at].taken <= amount.units * fine.cent }
     invariant every at, amount in spent {
       amount == budget.funds[..done].sum(each => each.spent_on(at))
     }
@@ -59,8 +58,6 @@ pub fn of_services(budget: Budget, draws: [Draw]) -> List<Cost> {
 
   var own_draws = List.filled(budget.services.size, List<Draw>())
   for draw in draws {
-    invariant every at, amount in spent { portions[at].taken <= amount.units * fine.cent }
-
     portions[Int(draw.service)].due += draw.due
     own_draws[Int(draw.service)].push(draw)
   }

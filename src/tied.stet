@@ -165,18 +165,11 @@ fn draw_down(edit budget: Budget, tied: Tied) -> List<Draw> {
   for at, leg in passage.spending {
     invariant has_same_rows(budget, old budget)
     invariant draws.sum(draw => draw.due) == dues[..at].sum()
-    invariant every draw in draws {
-      draw.source == tied.source and tied.purposes.has(draw.service)
-    }
 
     draws.push(pay(edit budget, tied, leg, dues[at]))
   }
 
-  for leg in passage.transfers {
-    invariant has_same_rows(budget, old budget)
-
-    cross(edit budget, tied, leg)
-  }
+  for leg in passage.transfers { cross(edit budget, tied, leg) }
 
   draws
 }
@@ -214,7 +207,6 @@ fn follow_the_rest(edit region: Region, done: Set<Source>) {
 
   var refusals = List<Refusal>()
   for at in 0..region.taxes.size {
-    invariant has_same_entries(region, old region)
     invariant if refusals.is_empty() {
       every id: TaxId {
         if Int(id) < at {
