@@ -1,11 +1,9 @@
 # Notes
 
 ## Open questions
-- **Should a $3.01 grant for three $1.00 services be refused?** It overdraws each by under half a
-  cent, which counts as used up. But then the tied column can't both add up to $3.01 and stay within
-  each service's spending. Those two must hold, so we refuse it. That happens only when such
-  overdrafts leave a whole cent that no service's tied money can be rounded up to hold. The source
-  that overdrew the most is named.
+- **Should a build keep hidden things other than the three kinds of litter?** The ticket says only
+  that they don't stop it. But `.git` and `.htaccess` are hidden too, and rule 6 forbids destroying
+  them, so they're copied into the new site. One that can't be copied still stops the build.
 
 ## Rules that must always hold
 1. My receipt's lines add up to my tax bill, to the cent, however small items were folded.
@@ -14,19 +12,25 @@
 4. My receipt has every district that covers my area, and no other.
 5. A mistake in the figures is reported, and never published as a receipt.
 6. Building the site never leaves half a site, or destroys a file that the program didn't write.
-   The two limits below on the site's folder give the exceptions.
+   Litter, and the first two limits below, are the exceptions.
 7. Nothing is paid for twice: tied money never exceeds a service's spending, and my general tax pays
    nothing toward a service that's wholly covered.
 8. Tied money goes only to its stated purposes, and is counted exactly once.
 9. Revenues and `raises` never change a bill's total, and data without them gives the amounts that
    the whole budget does.
+10. Just looking at the site's folder never makes my next build fail.
+11. The pages are the same, byte for byte, with or without hidden files, and no page of a home or an
+    area that I've removed is left behind.
 
 ## Limits
 - The program changes nothing but the site's folder. That's checked before the pages are written,
   and again after. A file that's saved there between that last check and the swap is lost, with no
   message. That gap is about a sixth of a large build's time, and more on a slow disk.
 - Any plain file with the name of one of the last build's files is replaced with no message, even a
-  volunteer's own style.css or index.html. So is an empty folder.
+  volunteer's own style.css or index.html. So is an empty folder that isn't hidden.
+- Hidden things are copied at each build, so a large `.git` slows it. A copy has the same bytes,
+  permissions and time, to the second. It doesn't keep its owner, group, set-ID bits, hard links or
+  extended attributes.
 - Each tied source is followed on its own, through every fund that it can reach. With 400 funds that
   all pay each other and a grant in each, that takes under a second. With 1,200 it takes 20.
 
@@ -46,6 +50,9 @@
   line, and later ones aren't tried. So is each other tax that's left nothing to pay for.
 - What's left or overdrawn by under half a cent is used up. That's judged to a millionth of a cent.
   Shares have about 15 digits, so near $1 trillion they can be off by a fraction of a cent.
+- Such overdrafts are refused if they leave a whole cent that no service's tied money can be rounded
+  up to hold, as a $3.01 grant for three $1.00 services does. The source that overdrew the most is
+  named.
 - If using up crumbs leaves a transfer that leads to no spending, what would cross it is divided as
   the rest of that tax is.
 - The tied column of `costs` is rounded by largest remainder, and the earlier service wins a tie. A
@@ -80,3 +87,10 @@
 - In the site's folder, a link is someone else's file even if it has a page's name.
 - A site's folder that's been given to another group, such as a web server's, is refused with
   "access is denied", since the new folder wouldn't keep that group.
+- Litter is a plain file called `.DS_Store`, or `Thumbs.db` or `desktop.ini` in any capitals, that
+  isn't in a hidden folder. It goes with the old site, and is never opened.
+- Every other hidden file, folder or link stays at its path, even in the folder of a home that's
+  been removed. That folder then holds nothing else.
+- A hidden thing that can't be kept stops the build with exit code 3, and is named: a pipe, a socket
+  or a device, one that can't be read, one that changes while it's being copied, one whose place the
+  new site needs, or what a killed build left inside this site (`.partial-tree-of-…`).
