@@ -315,3 +315,76 @@ test "costs leaves out a service that gets no cent of a tax's $100" with scenari
       == ["County: Levy: Police $99.97; Books $0.03", "City: Guard: Police $100.00"]
   })
 }
+
+fn with_small_town(scene: fn()) {
+  files: List<(Sheet, Text)> = [
+    (:services, "Police,Safety\nLibraries,Culture"),
+    (:spending, "General,Police,8000\nGeneral,Libraries,2000"),
+    (:taxes, "Town,General levy,8,General,,"),
+  ]
+  with_town(files, scene)
+}
+
+fn expect_built(counts: Str) {
+  expect run_command("build data site") == CommandResult { stdout: "Wrote {counts}.\n" }
+}
+
+fn expect_stopped_by(file: Str, folder: Str = "site") {
+  expect run_command("build data {folder}") == CommandResult {
+    exit_code: 3,
+    stderr: "tax-receipts: can't save the site: "
+      + "its folder has \"{file}\", which this program didn't write\n",
+  }
+}
+
+test "looking at the site doesn't stop the next build, but saving a file there does"
+    with scenarios {
+  with_small_town(() => {
+    expect_built("1 receipt, in 8 files")
+
+    write_file("site/.DS_Store", "Bud1")
+    write_file("site/receipts/center/house/.DS_Store", "Bud1")
+    expect_built("1 receipt, in 8 files")
+
+    write_file("site/funds/THUMBS.DB", "x")
+    write_file("site/Desktop.ini", "[.ShellClassInfo]\n")
+    write_file("data/homes.csv", "home,value\nCondo,80000\nFarm,300000\n")
+    expect_built("2 receipts, in 11 files")
+    expect read_file("site/receipts/center/house/index.html") is none
+
+    write_file("site/.DS_Store", "Bud1")
+    write_file("site/taxes/notes.txt", "Ask the assessor.\n")
+    expect_stopped_by("taxes/notes.txt")
+  })
+}
+
+test "litter doesn't stop a first build" with scenarios {
+  with_small_town(() => {
+    write_file("site/.DS_Store", "Bud1")
+    write_file("site/Thumbs.db", "x")
+    expect_built("1 receipt, in 8 files")
+  })
+}
+
+test "a name that's only like litter stops the build" with scenarios {
+  with_small_town(() => {
+    write_file("site/old-Thumbs.db", "x")
+    expect_stopped_by("old-Thumbs.db")
+  })
+}
+
+test "the name of the site's own folder doesn't hide what's in it" with scenarios {
+  with_small_town(() => {
+    write_file(".preview/notes.txt", "Ask the assessor.\n")
+    expect_stopped_by("notes.txt", ".preview")
+  })
+}
+
+test "a mistake in the data is reported, and leaves even the litter" with scenarios {
+  with_small_town(() => {
+    write_file("data/homes.csv", "home,value\nHouse,lots\n")
+    write_file("site/.DS_Store", "Bud1")
+    expect_refusal("homes.csv:2")
+    expect read_file("site/.DS_Store") == "Bud1"
+  })
+}

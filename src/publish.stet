@@ -3,6 +3,7 @@ import error
 import file_trees
 import io
 import system
+import ./hidden
 
 // Lists the files that the program wrote, so that the next build knows that it may replace them.
 const manifest_name = ".tax-receipts-files"
@@ -10,16 +11,22 @@ const manifest_name = ".tax-receipts-files"
 // The site's folder holds a file that the program didn't write.
 pub data Occupied { file: Text }
 
+fn is_litter(entry: io.WalkEntry) -> Bool {
+  entry.stat.kind is :file and hidden.is_litter(entry.name)
+}
+
 // The program only writes plain files, so a link is someone else's even if it has a page's name.
 fn first_foreign(entries: [io.WalkEntry], manifest: Str) -> Text? {
   claim (result is none) == every entry in entries {
-    entry.stat.kind is :folder or (entry.stat.kind is :file and manifest.lines().has(entry.name))
+    entry.stat.kind is :folder
+      or (entry.stat.kind is :file and manifest.lines().has(entry.name))
+      or is_litter(entry)
   }
 
   ours = Set.of(manifest.lines().map(name => Text(name)))
   for entry in entries {
     is_ours = entry.stat.kind is :file and ours.has(entry.name)
-    if entry.stat.kind is not :folder and not is_ours { return entry.name }
+    if entry.stat.kind is not :folder and not is_ours and not is_litter(entry) { return entry.name }
   }
 
   none

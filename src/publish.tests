@@ -105,3 +105,27 @@ test "a file that's saved in the site while it's being built stops the build" {
   expect io.read_text("site/logo.png") == "mine" and not io.exists("site/new.html")
   expect io.list_names(".") == ["site"]
 }
+
+fn in_site(name: Str) -> Path { system.any_path("site/{name}") }
+
+const litter_names: List<Text> = [".DS_Store", "Thumbs.db", "pages/THUMBS.DB", "old/Desktop.ini"]
+
+test "litter goes with the old site, even if it can't be read" {
+  if each(true, false) { publish(["pages/a.html", "old/page.html"]) }
+  name = each(litter_names)
+  Fs.files["site/{name}"] = copy "litter".bytes
+  file_details.chmod(in_site(name), 0o000)
+  publish(["pages/a.html"])
+  expect io.walk("site", _ => true).map(entry => entry.name)
+    == [manifest_name, "pages", "pages/a.html"]
+}
+
+test "looking at the site while it's being built doesn't stop the build" {
+  if each(true, false) { publish(["index.html"]) } else { io.make_folders("site") }
+  _ = replace_site("site", add => {
+    add("index.html", "newer")
+    Fs.files["site/.DS_Store"] = copy "litter".bytes
+  })
+
+  expect io.read_text("site/index.html") == "newer"
+}
