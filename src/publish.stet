@@ -2,7 +2,9 @@
 import error
 import file_trees
 import io
-import system
+import queue
+import system { EntryMetadata, UnpackStep }
+import tasks
 import ./hidden
 
 // Lists the files that the program wrote, so that the next build knows that it may replace them.
@@ -45,21 +47,25 @@ fn foreign_file_in(folder: Path) -> Text? {
   first_foreign(io.walk(folder, _ => true), manifest)
 }
 
-// `fill` is given a function that adds a file, by its path in the site. The folder then holds all
-// of those files, or else it's left as it was. Returns how many there are.
-pub fn replace_site(
+// For a/b/c.html, these are a and a/b.
+fn folders_above(name: Str) -> List<Text> {
+  var folders = List<Text>()
+  for at, byte in name.bytes {
+    if byte == '/' { folders.push(name[..at]) }
+  }
+
+  folders
+}
+
+// Replaces `folder`, in one swap, with the tree that `describe` puts a step at a time. A folder has
+// to be put before what's in it, and only the first time counts.
+//
+// The save that can restore links and modes asks for each step, so it runs as a task of its own,
+// and a large site never has to be in memory.
+fn swap_in_tree(
   folder: Path,
-  fill: fn(fn(Str, Str) fails error.Error) fails error.Error,
-) -> Int {
-  claim before file_trees.save_tree_with(target, _, _) { foreign_file_in(target) returned none }
-  claim never uses files except [
-    files.read,
-    file_trees.save_tree_with,
-    file_trees.TreeWriter.add_file,
-  ]
-
-  if foreign_file_in(folder) is some(file) { fail Occupied { file } }
-
+  describe: fn(fn(UnpackStep, [u8]) fails error.Error) fails error.Error | io.Error | Occupied,
+) {
   options = system.TreeOptions {
     max_total_bytes: system.no_limit,
     max_entries: system.no_limit,
@@ -67,14 +73,49 @@ pub fn replace_site(
     replace_target: true,
   }
 
+  preserve = file_trees.Preserve { times: true, modes: true }
+  var folders = Set<Text>()
+  _ = queue.Queue<(UnpackStep, List<u8>)>.new(1).with_handle(
+    steps => tasks.all(
+      () => {
+        describe((step, bytes) => {
+          if step is :folder(name, _) and not folders.add(name) { return }
+          if not queue.put(steps, (step, copy bytes)) { fail interrupted() }
+        })
+
+        if not queue.put(steps, (:done, [])) { fail interrupted() }
+      },
+      () => file_trees.save_tree_preserving(folder, options, preserve, none, (_, edit contents) => {
+        :ok((step, bytes)) = queue.pop(steps) else fail interrupted()
+        contents.extend(bytes)
+        step
+      }),
+    )
+  )
+}
+
+fn interrupted() -> error.Error { error.other("it was interrupted") }
+
+// `fill` is given a function that adds a file, by its path in the site. The folder then holds all
+// of those files, or else it's left as it was. Returns how many there are.
+pub fn replace_site(
+  folder: Path,
+  fill: fn(fn(Str, Str) fails error.Error) fails error.Error,
+) -> Int {
+  claim before file_trees.save_tree_preserving(target) { foreign_file_in(target) returned none }
+  claim never uses files except [files.read, file_trees.save_tree_preserving]
+
+  if foreign_file_in(folder) is some(file) { fail Occupied { file } }
+
   var names = List<Text>()
-  file_trees.save_tree_with(folder, options, (edit tree) => {
+  swap_in_tree(folder, put => {
     fill((name, contents) => {
-      tree.add_file(name, add => add(contents))
+      for above in folders_above(name) { put(:folder(above, EntryMetadata {}), []) }
+      put(:file(name, EntryMetadata {}), contents)
       names.push(name)
     })
 
-    tree.add_file(manifest_name, add => add("{manifest_name}\n{names.join("\n")}\n"))
+    put(:file(manifest_name, EntryMetadata {}), "{manifest_name}\n{names.join("\n")}\n")
 
     // A large site takes a while to write, and the old folder is about to go with all that's in it.
     if foreign_file_in(folder) is some(file) { fail Occupied { file } }
