@@ -86,8 +86,14 @@ test "build writes the site, with the title and the folding that are asked for" 
   })
 }
 
-test "build saves each page just as it was made" with scenarios {
+test "build saves each page just as it was made, with or without hidden files" with scenarios {
   with_tool(() => {
+    if each(false, true) {
+      for name in [".htaccess", "funds/.notes", "receipts/Thumbs.db"] {
+        write_file("site/{name}", "x")
+      }
+    }
+
     expect run_command("build data site --title Alder --fold-below 25").exit_code == 0
     site.generate(loading.load(file => small_county(file)), "Alder", 25, (path, contents) => {
       expect read_file("site/{path}") == contents
@@ -121,6 +127,7 @@ test "whatever fails, the site is the old one or the new one" with scenarios {
   set_time_limit(120s)
   with_tool(() => {
     expect run_command("build data site --title Old").exit_code == 0
+    write_file("site/.git/HEAD", "mine")
     check_all_or_nothing("build data site --title New")
   })
 }
@@ -128,6 +135,7 @@ test "whatever fails, the site is the old one or the new one" with scenarios {
 test "two builds at once don't mix their pages" with scenarios {
   with_tool(() => {
     expect run_command("build data site --title Old").exit_code == 0
+    write_file("site/.git/HEAD", "mine")
     check_concurrent("build data site --title One", "build data site --title Two", busy: ["busy"])
   })
 }
@@ -386,5 +394,16 @@ test "a mistake in the data is reported, and leaves even the litter" with scenar
     write_file("site/.DS_Store", "Bud1")
     expect_refusal("homes.csv:2")
     expect read_file("site/.DS_Store") == "Bud1"
+  })
+}
+
+test "a removed home's pages go, though a hidden file beside them stays" with scenarios {
+  with_small_town(() => {
+    expect_built("1 receipt, in 8 files")
+    write_file("site/receipts/center/house/.notes", "mine")
+    write_file("data/homes.csv", "home,value\nCondo,80000\n")
+    expect_built("1 receipt, in 8 files")
+    expect read_file("site/receipts/center/house/.notes") == "mine"
+    expect scenarios.count_files_containing("House") == 0
   })
 }

@@ -1,5 +1,6 @@
 // Puts a new site in place of the old one. This is the only module that writes files.
 import error
+import file_details
 import file_trees
 import io
 import queue
@@ -13,8 +14,13 @@ const manifest_name = ".tax-receipts-files"
 // The site's folder holds a file that the program didn't write.
 pub data Occupied { file: Text }
 
-fn is_litter(entry: io.WalkEntry) -> Bool {
-  entry.stat.kind is :file and hidden.is_litter(entry.name)
+// The manifest is written anew, so a file with its name has to be the program's own, as a page
+// does.
+fn is_hidden(name: Str) -> Bool { hidden.is_hidden(name) and name != manifest_name }
+
+// A hidden thing may be a repository or a web server's settings, so only litter is let go.
+fn is_kept(entry: io.WalkEntry) -> Bool {
+  is_hidden(entry.name) and not (entry.stat.kind is :file and hidden.is_litter(entry.name))
 }
 
 // The program only writes plain files, so a link is someone else's even if it has a page's name.
@@ -22,13 +28,15 @@ fn first_foreign(entries: [io.WalkEntry], manifest: Str) -> Text? {
   claim (result is none) == every entry in entries {
     entry.stat.kind is :folder
       or (entry.stat.kind is :file and manifest.lines().has(entry.name))
-      or is_litter(entry)
+      or is_hidden(entry.name)
   }
 
   ours = Set.of(manifest.lines().map(name => Text(name)))
   for entry in entries {
     is_ours = entry.stat.kind is :file and ours.has(entry.name)
-    if entry.stat.kind is not :folder and not is_ours and not is_litter(entry) { return entry.name }
+    if entry.stat.kind is not :folder and not is_ours and not is_hidden(entry.name) {
+      return entry.name
+    }
   }
 
   none
@@ -44,7 +52,7 @@ fn foreign_file_in(folder: Path) -> Text? {
 
   if not io.exists(folder) { return none }
   manifest = io.read_text("{folder}/{manifest_name}") catch io.Error { reason: :missing, .. } { "" }
-  first_foreign(io.walk(folder, _ => true), manifest)
+  first_foreign(io.walk(folder, below => not is_hidden(below)), manifest)
 }
 
 // For a/b/c.html, these are a and a/b.
@@ -57,6 +65,33 @@ fn folders_above(name: Str) -> List<Text> {
   folders
 }
 
+// What's kept, and the folders that it's in.
+fn to_carry_over(entries: [io.WalkEntry]) -> List<io.WalkEntry> {
+  needed = Set.of(entries.filter(is_kept).flat_map(entry => folders_above(entry.name)))
+  entries.filter(entry => is_kept(entry) or needed.has(entry.name))
+}
+
+fn to_carry_over_from(folder: Path) -> List<io.WalkEntry> {
+  if io.exists(folder) { to_carry_over(io.walk(folder, _ => true)) } else { [] }
+}
+
+fn carry_over(entry: io.WalkEntry, put: fn(UnpackStep, [u8]) fails error.Error) {
+  found = file_details.metadata(entry.path, follow: false) else fail io.error(entry.path, :missing)
+  metadata = EntryMetadata { mode: found.mode & 0o1777, modified: found.modified.seconds }
+  match found.kind {
+    :folder => put(:folder(entry.name, metadata), [])
+    :link => {
+      target = system.decode_file_name(file_details.link_target(entry.path))
+      put(:link(entry.name, target, metadata), [])
+    }
+    :file => {
+      put(:file(entry.name, metadata), [])
+      file_details.open_regular_file(entry.path).read_with(chunk => put(:bytes, chunk))
+    }
+    :pipe | :socket | :char_device | :block_device | :unknown => fail Occupied { file: entry.name }
+  }
+}
+
 // Replaces `folder`, in one swap, with the tree that `describe` puts a step at a time. A folder has
 // to be put before what's in it, and only the first time counts.
 //
@@ -66,12 +101,18 @@ fn swap_in_tree(
   folder: Path,
   describe: fn(fn(UnpackStep, [u8]) fails error.Error) fails error.Error | io.Error | Occupied,
 ) {
+  // Whatever the old folder could hold has to fit, and a link is put back as it was, unfollowed.
   options = system.TreeOptions {
     max_total_bytes: system.no_limit,
     max_entries: system.no_limit,
+    max_name_bytes: system.no_limit,
+    max_depth: system.no_limit,
+    allow_control_chars: true,
+    allow_executable: true,
+    special_files: :inside_links_or_reject,
     mode: 0o666,
     replace_target: true,
-  }
+  }.any_links()
 
   preserve = file_trees.Preserve { times: true, modes: true }
   var folders = Set<Text>()
@@ -97,7 +138,7 @@ fn swap_in_tree(
 fn interrupted() -> error.Error { error.other("it was interrupted") }
 
 // `fill` is given a function that adds a file, by its path in the site. The folder then holds all
-// of those files, or else it's left as it was. Returns how many there are.
+// of those files and its hidden things, or else it's left as it was. Returns how many were added.
 pub fn replace_site(
   folder: Path,
   fill: fn(fn(Str, Str) fails error.Error) fails error.Error,
@@ -116,6 +157,8 @@ pub fn replace_site(
     })
 
     put(:file(manifest_name, EntryMetadata {}), "{manifest_name}\n{names.join("\n")}\n")
+
+    for entry in to_carry_over_from(folder) { carry_over(entry, put) }
 
     // A large site takes a while to write, and the old folder is about to go with all that's in it.
     if foreign_file_in(folder) is some(file) { fail Occupied { file } }

@@ -38,13 +38,21 @@ const others_names: List<Text> = [
   "pages/A.html",
   "a.html",
   "CNAME",
+  "pages/old-Thumbs.db",
+  "node_modules/a/b/c/d/e/f/g/h/index.js",
+]
+
+const hidden_names: List<Text> = [
   ".htaccess",
   "pages/.hidden",
   "pages/{manifest_name}",
   ".git/config",
   ".git/objects/ab/cdef",
+  ".git/refs/heads/desktop.ini",
   ".well-known/security.txt",
-  "node_modules/a/b/c/d/e/f/g/h/index.js",
+  "Thumbs.db/notes.txt",
+  "gone/deep/._a.html",
+  ".icons/Icon\r",
 ]
 
 test "someone's file stops the build, whatever its name, depth or size" {
@@ -60,7 +68,7 @@ test "someone's link stops the build, wherever it leads, and even if it has a pa
   publish(["index.html", "pages/a.html"])
   io.save("logo.png", "mine")
   io.make_folders("photos")
-  (name, target) = (each("link", ".link", "index.html"), each("a.html", "logo.png", "photos"))
+  (name, target) = (each("link", "index.html"), each("a.html", "logo.png", "photos"))
   io.remove("site/{name}")
   file_details.make_symlink(system.any_path("../{target}"), "site/{name}")
   expect publish(["index.html"]) fails Occupied(occupied) and occupied.file == name
@@ -128,4 +136,115 @@ test "looking at the site while it's being built doesn't stop the build" {
   })
 
   expect io.read_text("site/index.html") == "newer"
+}
+
+fn kind_mode_and_time(name: Str) -> (system.FileKind, Int, Int)? {
+  file_details.metadata(in_site(name), follow: false)
+    .map(found => (found.kind, found.mode, found.modified.seconds))
+}
+
+test "a hidden file is kept by build after build, and isn't counted" {
+  (name, contents) = (each(hidden_names), each("mine", "", "\0".repeat(300_000) + "end"))
+  if each(true, false) { publish(["pages/a.html", "gone/deep/a.html"]) }
+  Fs.files["site/{name}"] = copy contents.bytes
+  for _ in 0..2 {
+    expect replace_site("site", add => add("pages/b.html", "new")) == 1
+    expect io.read_text(in_site(name)) == contents
+    expect io.walk("site", _ => true).count(entry => entry.stat.kind is :file) == 3
+  }
+}
+
+test "hidden things keep their modes and times, and so does a folder that's only there for them" {
+  publish(["index.html"])
+  io.make_folders("site/.git/refs")
+  io.make_folders("site/private")
+  for name in [".git/hook", ".git/object", "private/.env"] { io.save(in_site(name), "mine") }
+  modes = [(".git/hook", 0o775), (".git/object", 0o444), (".git/refs", 0o750), ("private", 0o700)]
+  time = system.FileTime.from_seconds(1_000_000)
+  for (name, mode) in modes {
+    file_details.chmod(in_site(name), mode)
+    file_details.set_times(in_site(name), time, time)
+  }
+
+  before = modes.map(((name, _)) => kind_mode_and_time(name))
+  publish(["index.html"])
+  expect modes.map(((name, _)) => kind_mode_and_time(name)) == before
+}
+
+test "a hidden link is kept as a link, wherever it leads" {
+  publish(["index.html"])
+  io.save("logo.png", "mine")
+  io.make_folders("photos")
+  io.make_folders("site/.git")
+  name = each(".link", ".git/link", ".DS_Store")
+  target = each("index.html", "../a.html", "../logo.png", "../photos", "/")
+  file_details.make_symlink(system.any_path(target), in_site(name))
+  publish(["index.html"])
+  expect file_details.link_target(in_site(name)) == target.bytes
+  expect io.read_text("logo.png") == "mine"
+}
+
+test "a hidden file that's saved while the pages are written is kept" {
+  publish(["index.html"])
+  io.save("site/.htaccess", "old")
+  name = each(".htaccess", ".git/config")
+  _ = replace_site("site", add => {
+    add("index.html", "newer")
+    Fs.files["site/{name}"] = copy "mine".bytes
+  })
+
+  expect io.read_text(in_site(name)) == "mine" and io.read_text("site/index.html") == "newer"
+}
+
+type Obstacle = pipe | unreadable_file | unreadable_folder | in_a_pages_place | unfinished_build
+
+// Returns the name that the failure has to give.
+fn add_obstacle(obstacle: Obstacle) -> Text {
+  io.make_folders("site/.tool")
+  io.save("site/.tool/mine", "mine")
+  match obstacle {
+    :pipe => file_details.make_pipe("site/.tool/pipe", 0o600)
+    :unreadable_file => file_details.chmod("site/.tool/mine", 0o200)
+    :unreadable_folder => file_details.chmod("site/.tool", 0o300)
+    :in_a_pages_place => {
+      Fs.files["site/new.html/.mine"] = copy "mine".bytes
+      return "new.html"
+    }
+    :unfinished_build => {
+      Fs.files["site/.tool/.partial-tree-of-preview/mine"] = copy "mine".bytes
+    }
+  }
+
+  ".tool"
+}
+
+test "a hidden thing that can't be kept stops the build, and isn't lost" {
+  publish(["index.html"])
+  name = add_obstacle(each(Obstacle.all))
+  before = copy Fs.files
+  message = {
+    publish(["new.html"])
+    "it was built"
+  } catch failure {
+    match failure {
+      Occupied(occupied) => occupied.file
+      io.Error(e) => e.unquoted()
+      error.Error(e) => e.operator_message()
+    }
+  }
+
+  expect message.contains(name)
+  expect Fs.files == before and io.list_names(".") == ["site"]
+}
+
+test "someone's file is the one that's named, whatever is hidden beside it" {
+  publish(["index.html"])
+  _ = add_obstacle(each(Obstacle.all))
+  io.save("site/notes.txt", "mine")
+  expect publish(["new.html"]) fails Occupied { file: "notes.txt" }
+}
+
+test "someone's file isn't replaced by the list of files" {
+  Fs.files["site/{manifest_name}"] = copy "mine".bytes
+  expect publish(["index.html"]) fails Occupied(occupied) and occupied.file == manifest_name
 }

@@ -12,7 +12,7 @@ grep -qxF 'Millbrook Riverside, Typical house: $4,435.85' bills
 grep -qxF 'Restaurant inspections: $310,000.00 spent, $310,000.00 tied, $0.00 left' costs
 test "$(grep -c 'Restaurant inspections' costs)" = 1
 
-# A web server can read the pages, and a real .git folder or link in the site stops a build.
+# A web server can read the pages, and a real link or pipe in the site stops a build.
 umask 022
 "$PROGRAM" build "$example" site > /dev/null
 test -z "$(find site ! -perm -044)"
@@ -24,11 +24,31 @@ refuses() {
   grep -qF "its folder has \"$1\"" errors
 }
 
-mkdir -p site/.git/refs
+# Hidden things come through a build as they were, litter goes, and the pages don't change.
+mkdir -p site/.git/refs/tags site/receipts/gone
 echo mine > site/.git/refs/main
-refuses .git/refs/main
-grep -qx mine site/.git/refs/main
-rm -r site/.git
+head -c 3000000 /dev/urandom > site/.git/pack
+echo mine > "$(printf 'site/.git/not-utf8-\377')"
+echo mine > site/receipts/gone/.notes
+ln -s /nowhere/./at/all site/.#index.html
+ln -s ../../bills site/.git/link
+chmod 444 site/.git/pack
+chmod 775 site/.git/refs/main
+chmod 700 site/.git
+cp -a site before
+mkdir site/receipts/looked-at
+touch site/.DS_Store site/receipts/looked-at/Thumbs.db
+
+modes() { (cd "$1" && find . -printf '%p %y %m\n' | LC_ALL=C sort); }
+
+"$PROGRAM" build "$example" site > /dev/null
+diff -r --no-dereference before site
+test "$(modes before)" = "$(modes site)"
+
+mkfifo site/.git/pipe
+refuses .git/pipe
+test -p site/.git/pipe
+rm site/.git/pipe
 
 ln -sf ../bills site/style.css
 refuses style.css
