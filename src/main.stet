@@ -7,7 +7,7 @@ import ./bill
 import ./folding { Threshold }
 import ./loading { Invalid }
 import ./money { Usd, dollars }
-import ./publish { Occupied }
+import ./publish { Changed, Occupied }
 import ./region { AreaId, Region }
 import ./sheet { Sheet }
 import ./site
@@ -93,6 +93,7 @@ fn build(region: Region, folder: Path, options: Build) {
     fail NotSaved {
       reason: match failure {
         Occupied(occupied) => "its folder has \"{occupied.file}\", which this program didn't write"
+        Changed(changed) => "\"{changed.file}\" changed while it was being copied. Build again"
         io.Error(e) => e.unquoted()
         error.Error(e) => e.operator_message()
       },

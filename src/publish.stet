@@ -14,6 +14,9 @@ const manifest_name = ".tax-receipts-files"
 // The site's folder holds a file that the program didn't write.
 pub data Occupied { file: Text }
 
+// A hidden thing was saved, added or removed after it had been found, so the copy is out of date.
+pub data Changed { file: Text }
+
 // The manifest is written anew, so a file with its name has to be the program's own, as a page
 // does.
 fn is_hidden(name: Str) -> Bool { hidden.is_hidden(name) and name != manifest_name }
@@ -92,6 +95,16 @@ fn carry_over(entry: io.WalkEntry, put: fn(UnpackStep, [u8]) fails error.Error) 
   }
 }
 
+// A folder's own time doesn't count, since litter changes it.
+fn versions(entries: [io.WalkEntry]) -> Map<Text, io.Stat?> {
+  Map.of(entries, entry => (entry.name, if entry.stat.kind is :folder { none } else { entry.stat }))
+}
+
+fn first_changed(before: [io.WalkEntry], after: [io.WalkEntry]) -> Text? {
+  (was, now) = (versions(before), versions(after))
+  (before + after).first_where(entry => was.get(entry.name) != now.get(entry.name))?.name
+}
+
 // Replaces `folder`, in one swap, with the tree that `describe` puts a step at a time. A folder has
 // to be put before what's in it, and only the first time counts.
 //
@@ -99,7 +112,9 @@ fn carry_over(entry: io.WalkEntry, put: fn(UnpackStep, [u8]) fails error.Error) 
 // and a large site never has to be in memory.
 fn swap_in_tree(
   folder: Path,
-  describe: fn(fn(UnpackStep, [u8]) fails error.Error) fails error.Error | io.Error | Occupied,
+  describe: fn(
+    fn(UnpackStep, [u8]) fails error.Error,
+  ) fails error.Error | io.Error | Occupied | Changed,
 ) {
   // Whatever the old folder could hold has to fit, and a link is put back as it was, unfollowed.
   options = system.TreeOptions {
@@ -158,10 +173,12 @@ pub fn replace_site(
 
     put(:file(manifest_name, EntryMetadata {}), "{manifest_name}\n{names.join("\n")}\n")
 
-    for entry in to_carry_over_from(folder) { carry_over(entry, put) }
+    carried = to_carry_over_from(folder)
+    for entry in carried { carry_over(entry, put) }
 
     // A large site takes a while to write, and the old folder is about to go with all that's in it.
     if foreign_file_in(folder) is some(file) { fail Occupied { file } }
+    if first_changed(carried, to_carry_over_from(folder)) is some(file) { fail Changed { file } }
   })
 
   names.size

@@ -228,6 +228,7 @@ test "a hidden thing that can't be kept stops the build, and isn't lost" {
   } catch failure {
     match failure {
       Occupied(occupied) => occupied.file
+      Changed(_) => "it changed"
       io.Error(e) => e.unquoted()
       error.Error(e) => e.operator_message()
     }
@@ -247,4 +248,49 @@ test "someone's file is the one that's named, whatever is hidden beside it" {
 test "someone's file isn't replaced by the list of files" {
   Fs.files["site/{manifest_name}"] = copy "mine".bytes
   expect publish(["index.html"]) fails Occupied(occupied) and occupied.file == manifest_name
+}
+
+// Builds a site that has a repository, and calls `meddle` once the repository's first file is
+// copied.
+fn publish_while_copying(meddle: concurrent fn() fails io.Error) {
+  publish(["old.html"])
+  for name in ["HEAD", "a", "b", "c", "d", "e"] { Fs.files["site/.git/{name}"] = copy "old".bytes }
+  _ = tasks.all(
+    () => publish(["new.html"]),
+    () => {
+      while Fs.files.count((name, _) => name.ends_with(".git/HEAD")) < 2 {
+        if tasks.sleep(0s) is not :woke { return }
+      }
+
+      meddle()
+    },
+  )
+}
+
+test "a hidden file that's saved during the copy stops the build, and isn't lost" {
+  name = each(".git/HEAD", ".git/new", ".htaccess")
+  expect publish_while_copying(() => {
+    Fs.files["site/{name}"] = copy "newer".bytes
+  }) fails Changed(changed) and changed.file == name
+
+  expect io.read_text(in_site(name)) == "newer" and io.exists("site/old.html")
+}
+
+test "a hidden file that's removed during the copy isn't brought back" {
+  expect publish_while_copying(() => io.remove("site/.git/HEAD")) fails Changed {
+    file: ".git/HEAD",
+  }
+
+  expect not io.exists("site/.git/HEAD") and io.exists("site/old.html")
+}
+
+test "someone's file that's saved during the copy stops the build" {
+  expect publish_while_copying(() => io.save("site/logo.png", "mine")) fails Occupied {
+    file: "logo.png",
+  }
+}
+
+test "litter that's left during the copy doesn't stop the build" {
+  publish_while_copying(() => io.save("site/.DS_Store", "litter"))
+  expect io.list_names("site") == [".git", manifest_name, "new.html"]
 }
