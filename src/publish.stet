@@ -70,11 +70,30 @@ fn folders_above(name: Str) -> List<Text> {
 
 // What's kept, and the folders that it's in.
 fn to_carry_over(entries: [io.WalkEntry]) -> List<io.WalkEntry> {
+  // Of what's hidden, a build only lets go of its own list and of plain files that are litter.
+  claim every entry in entries {
+    result.has(entry)
+      or not hidden.is_hidden(entry.name)
+      or entry.name == manifest_name
+      or (entry.stat.kind is :file and hidden.is_litter(entry.name))
+  }
+
+  // No page of the old site gets into the new one.
+  claim every entry in result { entry.stat.kind is :folder or hidden.is_hidden(entry.name) }
+
   needed = Set.of(entries.filter(is_kept).flat_map(entry => folders_above(entry.name)))
-  entries.filter(entry => is_kept(entry) or needed.has(entry.name))
+  entries.filter(entry => is_kept(entry) or (entry.stat.kind is :folder and needed.has(entry.name)))
 }
 
 fn to_carry_over_from(folder: Path) -> List<io.WalkEntry> {
+  // Nothing that the walk finds is passed over.
+  claim if succeeds {
+    io.exists(folder) returned false or any io.walk(walked, _, _) returned entries {
+      walked == folder
+        and any to_carry_over(found) returned picked { found == entries and picked == result }
+    }
+  }
+
   if io.exists(folder) { to_carry_over(io.walk(folder, _ => true)) } else { [] }
 }
 
@@ -103,6 +122,24 @@ fn versions(entries: [io.WalkEntry]) -> Map<Text, io.Stat?> {
 fn first_changed(before: [io.WalkEntry], after: [io.WalkEntry]) -> Text? {
   (was, now) = (versions(before), versions(after))
   (before + after).first_where(entry => was.get(entry.name) != now.get(entry.name))?.name
+}
+
+fn keep_hidden(folder: Path, put: fn(UnpackStep, [u8]) fails error.Error) {
+  // Each thing that was picked to be kept is copied.
+  claim if succeeds {
+    any to_carry_over_from(from) returned carried {
+      from == folder and every entry in carried { carry_over(entry) returned _ }
+    }
+  }
+
+  carried = to_carry_over_from(folder)
+  for at, entry in carried {
+    invariant every earlier in 0..at { carry_over(carried[earlier]) returned _ }
+
+    carry_over(entry, put)
+  }
+
+  if first_changed(carried, to_carry_over_from(folder)) is some(file) { fail Changed { file } }
 }
 
 // Replaces `folder`, in one swap, with the tree that `describe` puts a step at a time. A folder has
@@ -160,6 +197,7 @@ pub fn replace_site(
 ) -> Int {
   claim before file_trees.save_tree_preserving(target) { foreign_file_in(target) returned none }
   claim never uses files except [files.read, file_trees.save_tree_preserving]
+  claim if succeeds { keep_hidden(folder) returned _ }
 
   if foreign_file_in(folder) is some(file) { fail Occupied { file } }
 
@@ -172,13 +210,10 @@ pub fn replace_site(
     })
 
     put(:file(manifest_name, EntryMetadata {}), "{manifest_name}\n{names.join("\n")}\n")
-
-    carried = to_carry_over_from(folder)
-    for entry in carried { carry_over(entry, put) }
+    keep_hidden(folder, put)
 
     // A large site takes a while to write, and the old folder is about to go with all that's in it.
     if foreign_file_in(folder) is some(file) { fail Occupied { file } }
-    if first_changed(carried, to_carry_over_from(folder)) is some(file) { fail Changed { file } }
   })
 
   names.size
