@@ -1,9 +1,11 @@
 // Small budgets and regions for tests, in which everything goes by number.
 import ./budget { Budget, Fund, FundId, Service, ServiceId, Spending, Transfer }
 import ./costs
+import ./folding { Threshold }
 import ./money { Amount, Mills, Usd }
 import ./region { Area, AreaId, District, DistrictId, Region }
 import ./sheet { Sheet }
+import ./site
 import ./tax { Earmark, Tax }
 
 pub const fund_count = 5
@@ -109,4 +111,10 @@ pub table small_county(file: Sheet) -> Str {
   :districts => "district,covers\nCounty,*\nCity,Town\n"
   :taxes     => "district,tax,mills,fund,earmark\nCounty,Levy,5,General,\nCity,Guard,2,General,Safety\n"
   :homes     => "home,value\nHouse,200000\n"
+}
+
+// Passes `add` the path and the contents of each of the site's files.
+pub fn generate(region: Region, title: Str, threshold: Threshold, add: fn(Str, Str)) {
+  generator = site.Generator.new(region, title, threshold)
+  for part in site.parts_of(region) { generator.generate(part, add) }
 }

@@ -14,7 +14,7 @@ import ./site
 import ./tax { TracedTax }
 
 // Nothing is written until the figures have been loaded, and then only by replacing the site.
-claim before publish.replace_site(_, _) { loading.load returned _ }
+claim before publish.replace_site(_, _, _) { loading.load returned _ }
 claim never uses files except [files.read, publish.replace_site]
 
 // Builds static pages that show where a household's local taxes end up.
@@ -86,9 +86,11 @@ fn destinations(region: Region, traced: TracedTax) -> Text {
 fn print_line(text: Str) { Console.print(printf.replace_control_chars(text)) }
 
 fn build(region: Region, folder: Path, options: Build) {
+  generator = site.Generator.new(region, options.title, options.fold_below)
   file_count = publish.replace_site(
     folder,
-    add => site.generate(region, options.title, options.fold_below, add),
+    site.parts_of(region),
+    (part, add) => generator.generate(part, add),
   ) catch failure {
     fail NotSaved {
       reason: match failure {

@@ -95,7 +95,7 @@ test "build saves each page just as it was made, with or without hidden files" w
     }
 
     expect run_command("build data site --title Alder --fold-below 25").exit_code == 0
-    site.generate(loading.load(file => small_county(file)), "Alder", 25, (path, contents) => {
+    fixtures.generate(loading.load(file => small_county(file)), "Alder", 25, (path, contents) => {
       expect read_file("site/{path}") == contents
     })
   })

@@ -3,9 +3,7 @@ import error
 import file_details
 import file_trees
 import io
-import queue
 import system { EntryMetadata, UnpackStep }
-import tasks
 import ./hidden
 
 // Lists the files that the program wrote, so that the next build knows that it may replace them.
@@ -97,23 +95,6 @@ fn to_carry_over_from(folder: Path) -> List<io.WalkEntry> {
   if io.exists(folder) { to_carry_over(io.walk(folder, _ => true)) } else { [] }
 }
 
-fn carry_over(entry: io.WalkEntry, put: fn(UnpackStep, [u8]) fails error.Error) {
-  found = file_details.metadata(entry.path, follow: false) else fail io.error(entry.path, :missing)
-  metadata = EntryMetadata { mode: found.mode & 0o1777, modified: found.modified.seconds }
-  match found.kind {
-    :folder => put(:folder(entry.name, metadata), [])
-    :link => {
-      target = system.decode_file_name(file_details.link_target(entry.path))
-      put(:link(entry.name, target, metadata), [])
-    }
-    :file => {
-      put(:file(entry.name, metadata), [])
-      file_details.open_regular_file(entry.path).read_with(chunk => put(:bytes, chunk))
-    }
-    :pipe | :socket | :char_device | :block_device | :unknown => fail Occupied { file: entry.name }
-  }
-}
-
 // A folder's own time doesn't count, since litter changes it.
 fn versions(entries: [io.WalkEntry]) -> Map<Text, io.Stat?> {
   Map.of(entries, entry => (entry.name, if entry.stat.kind is :folder { none } else { entry.stat }))
@@ -124,37 +105,66 @@ fn first_changed(before: [io.WalkEntry], after: [io.WalkEntry]) -> Text? {
   (before + after).first_where(entry => was.get(entry.name) != now.get(entry.name))?.name
 }
 
-fn keep_hidden(folder: Path, put: fn(UnpackStep, [u8]) fails error.Error) {
-  // Each thing that was picked to be kept is copied.
+// Describes `entries` to the save, a step at a time. `reader` has the rest of the current file.
+type Copier { entries: List<io.WalkEntry>, started: Size = 0, reader: io.Reader? = none }
+
+fn Copier.next_step(edit self, edit contents: List<u8>) -> UnpackStep? {
+  // It passes over no entry, and doesn't end early.
+  claim @entries == old @entries
   claim if succeeds {
-    any to_carry_over_from(from) returned carried {
-      from == folder and every entry in carried { carry_over(entry) returned _ }
+    match result {
+      none => old @started >= @entries.size
+      some(:bytes) => @started == old @started
+      some(:folder(name, _) | :file(name, _) | :link(name, _, _)) =>
+        @started == old @started + 1 and name == @entries[old @started].name
+      else => false
     }
   }
 
-  carried = to_carry_over_from(folder)
-  for at, entry in carried {
-    invariant every earlier in 0..at { carry_over(carried[earlier]) returned _ }
-
-    carry_over(entry, put)
+  if edit @reader is some(reader) and reader.next() is some(chunk) {
+    contents.extend(chunk)
+    return :bytes
   }
 
-  if first_changed(carried, to_carry_over_from(folder)) is some(file) { fail Changed { file } }
+  @reader = none
+  entry = try @entries.get(@started)
+  @started += 1
+  found = file_details.metadata(entry.path, follow: false) else fail io.error(entry.path, :missing)
+  metadata = EntryMetadata { mode: found.mode & 0o1777, modified: found.modified.seconds }
+  match found.kind {
+    :folder => :folder(entry.name, metadata)
+    :link => {
+      target = system.decode_file_name(file_details.link_target(entry.path))
+      :link(entry.name, target, metadata)
+    }
+    :file => {
+      @reader = file_details.open_regular_file(entry.path).into_reader()
+      :file(entry.name, metadata)
+    }
+    :pipe | :socket | :char_device | :block_device | :unknown => fail Occupied { file: entry.name }
+  }
 }
 
-// Replaces `folder`, in one swap, with the tree that `describe` puts a step at a time. A folder has
-// to be put before what's in it, and only the first time counts.
-//
-// The save that can restore links and modes asks for each step, so it runs as a task of its own,
-// and a large site never has to be in memory.
-fn swap_in_tree(
-  folder: Path,
-  describe: fn(
-    fn(UnpackStep, [u8]) fails error.Error,
-  ) fails error.Error | io.Error | Occupied | Changed,
-) {
-  // Whatever the old folder could hold has to fit, and a link is put back as it was, unfollowed.
-  options = system.TreeOptions {
+// The program's own files. `unsaved` has those that the save has yet to ask for, each after any new
+// folders above it, which have no contents.
+type NewFiles {
+  names: List<Text> = [],
+  folders: Set<Text> = Set(),
+  unsaved: Deque<(Text, List<u8>?)> = Deque(),
+}
+
+fn NewFiles.add(edit self, name: Str, contents: Str) {
+  for above in folders_above(name) {
+    if @folders.add(above) { @unsaved.push_back((above, none)) }
+  }
+
+  @unsaved.push_back((name, copy contents.bytes))
+  @names.push(name)
+}
+
+// Whatever the old folder could hold has to fit, and a link is put back as it was, unfollowed.
+fn tree_options() -> system.TreeOptions {
+  system.TreeOptions {
     max_total_bytes: system.no_limit,
     max_entries: system.no_limit,
     max_name_bytes: system.no_limit,
@@ -165,56 +175,63 @@ fn swap_in_tree(
     mode: 0o666,
     replace_target: true,
   }.any_links()
-
-  preserve = file_trees.Preserve { times: true, modes: true }
-  var folders = Set<Text>()
-  _ = queue.Queue<(UnpackStep, List<u8>)>.new(1).with_handle(
-    steps => tasks.all(
-      () => {
-        describe((step, bytes) => {
-          if step is :folder(name, _) and not folders.add(name) { return }
-          if not queue.put(steps, (step, copy bytes)) { fail interrupted() }
-        })
-
-        if not queue.put(steps, (:done, [])) { fail interrupted() }
-      },
-      () => file_trees.save_tree_preserving(folder, options, preserve, none, (_, edit contents) => {
-        :ok((step, bytes)) = queue.pop(steps) else fail interrupted()
-        contents.extend(bytes)
-        step
-      }),
-    )
-  )
 }
 
-fn interrupted() -> error.Error { error.other("it was interrupted") }
-
-// `fill` is given a function that adds a file, by its path in the site. The folder then holds all
-// of those files and its hidden things, or else it's left as it was. Returns how many were added.
-pub fn replace_site(
-  folder: Path,
-  fill: fn(fn(Str, Str) fails error.Error) fails error.Error,
-) -> Int {
+// `fill` is given each part, and a function that adds a file by its path in the site. The folder
+// then holds all of those files and its hidden things, or else it's left as it was. Returns how
+// many were added.
+pub fn replace_site<Part>(folder: Path, parts: [Part], fill: fn(Part, fn(Str, Str))) -> Int {
   claim before file_trees.save_tree_preserving(target) { foreign_file_in(target) returned none }
   claim never uses files except [files.read, file_trees.save_tree_preserving]
-  claim if succeeds { keep_hidden(folder) returned _ }
 
   if foreign_file_in(folder) is some(file) { fail Occupied { file } }
 
-  var names = List<Text>()
-  swap_in_tree(folder, put => {
-    fill((name, contents) => {
-      for above in folders_above(name) { put(:folder(above, EntryMetadata {}), []) }
-      put(:file(name, EntryMetadata {}), contents)
-      names.push(name)
-    })
+  var files = NewFiles {}, filled = 0, copier: Copier? = none
+  preserve = file_trees.Preserve { times: true, modes: true }
+  _ = file_trees.save_tree_preserving(
+    folder,
+    tree_options(),
+    preserve,
+    none,
+    (_, edit contents) => {
+      // The swap waits for the copy, and for one more look at the old folder.
+      claim if succeeds and result is :done {
+        Copier.next_step returned none
+          and first_changed returned none
+          and foreign_file_in returned none
+      }
 
-    put(:file(manifest_name, EntryMetadata {}), "{manifest_name}\n{names.join("\n")}\n")
-    keep_hidden(folder, put)
+      while files.unsaved.is_empty() and filled < parts.size {
+        fill(parts[filled], (name, text) => files.add(name, text))
+        filled += 1
+      }
 
-    // A large site takes a while to write, and the old folder is about to go with all that's in it.
-    if foreign_file_in(folder) is some(file) { fail Occupied { file } }
-  })
+      if files.unsaved.pop_front() is some((name, bytes)) {
+        contents.extend(bytes else return :folder(name, EntryMetadata {}))
+        return :file(name, EntryMetadata {})
+      }
 
-  names.size
+      // Hidden things are found last, so that one that's saved while the pages are written is kept.
+      edit copying = copier else {
+        copier = Copier { entries: to_carry_over_from(folder) }
+        contents.extend("{manifest_name}\n{files.names.join("\n")}\n")
+        return :file(manifest_name, EntryMetadata {})
+      }
+
+      if copying.next_step(edit contents) is some(step) {
+        return if step is :folder(name, _) and files.folders.has(name) { :ignored } else { step }
+      }
+
+      // A large site takes a while to write, and the old folder is about to go with all that's in
+      // it.
+      if first_changed(copying.entries, to_carry_over_from(folder)) is some(file) {
+        fail Changed { file }
+      }
+
+      if foreign_file_in(folder) is some(file) { fail Occupied { file } }
+      :done
+    },
+  )
+
+  files.names.size
 }

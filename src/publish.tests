@@ -1,11 +1,12 @@
 import file_details
 import system { FakeDisk }
+import tasks
 import unix
 
 with Fs, Disk, FileInfo, FileControl = FakeDisk.new(), Process = unix.FakeProcess.new()
 
 fn publish(names: [Text]) {
-  _ = replace_site("site", add => for name in names { add(name, "new") })
+  _ = replace_site("site", names, (name, add) => add(name, "new"))
 }
 
 test "pages of the last build that are no longer needed are removed" {
@@ -105,7 +106,7 @@ test "a file or a link isn't replaced by the site's folder" {
 
 test "a file that's saved in the site while it's being built stops the build" {
   if each(true, false) { publish(["index.html"]) }
-  expect replace_site("site", add => {
+  expect replace_site("site", [1], (_, add) => {
     add("new.html", "new")
     Fs.files["site/logo.png"] = copy "mine".bytes
   }) fails Occupied { file: "logo.png" }
@@ -130,7 +131,7 @@ test "litter goes with the old site, even if it can't be read" {
 
 test "looking at the site while it's being built doesn't stop the build" {
   if each(true, false) { publish(["index.html"]) } else { io.make_folders("site") }
-  _ = replace_site("site", add => {
+  _ = replace_site("site", [1], (_, add) => {
     add("index.html", "newer")
     Fs.files["site/.DS_Store"] = copy "litter".bytes
   })
@@ -148,7 +149,7 @@ test "a hidden file is kept by build after build, and isn't counted" {
   if each(true, false) { publish(["pages/a.html", "gone/deep/a.html"]) }
   Fs.files["site/{name}"] = copy contents.bytes
   for _ in 0..2 {
-    expect replace_site("site", add => add("pages/b.html", "new")) == 1
+    expect replace_site("site", [1], (_, add) => add("pages/b.html", "new")) == 1
     expect io.read_text(in_site(name)) == contents
     expect io.walk("site", _ => true).count(entry => entry.stat.kind is :file) == 3
   }
@@ -188,7 +189,7 @@ test "a hidden file that's saved while the pages are written is kept" {
   publish(["index.html"])
   io.save("site/.htaccess", "old")
   name = each(".htaccess", ".git/config")
-  _ = replace_site("site", add => {
+  _ = replace_site("site", [1], (_, add) => {
     add("index.html", "newer")
     Fs.files["site/{name}"] = copy "mine".bytes
   })

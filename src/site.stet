@@ -14,25 +14,50 @@ import ./region { AreaId, HomeId, Region, TaxId }
 
 const stylesheet: Str = embed "pages/style.css"
 
-// Passes `add` the path and the contents of each file.
-pub fn generate<E>(region: Region, title: Str, threshold: Threshold, add: fn(Str, Str) fails E) {
-  site = Site.new(region, title, threshold)
-  add("style.css", stylesheet)
-  add("index.html", front.index_page(site).text())
-  add(layout.method_path, method_page.render(site).text())
-  for id: TaxId, _ in region.taxes { add(site.tax_path(id), tax_page.render(site, id).text()) }
-  for id: FundId, _ in region.budget.funds {
-    add(site.fund_path(id), fund_page.render(site, id).text())
+// A few files that are made together. A large site is saved a part at a time, so that it never has
+// to be in memory.
+pub type Part = front | tax(TaxId) | fund(FundId) | receipt(AreaId, HomeId)
+
+pub fn parts_of(region: Region) -> List<Part> {
+  var parts: List<Part> = [:front]
+  for id: TaxId, _ in region.taxes { parts.push(:tax(id)) }
+  for id: FundId, _ in region.budget.funds { parts.push(:fund(id)) }
+  for area: AreaId, _ in region.areas {
+    for home: HomeId, _ in region.homes { parts.push(:receipt(area, home)) }
   }
 
-  trails = Trails.new(site)
-  for area: AreaId, _ in region.areas {
-    for home: HomeId, sample_home in region.homes {
-      owed = bill.bill_for(region, area, sample_home.value)
-      sample = Sample { area, home, receipt: receipt.receipt_for(region.budget, owed, threshold) }
-      add(site.receipt_path(area, home), receipt_page.render(site, sample).text())
-      for at, path in sample.line_paths(site) {
-        add(path, line_page.render(site, trails, sample, sample.receipt.lines[at]).text())
+  parts
+}
+
+pub type Generator { site: Site, trails: Trails }
+
+pub fn Generator.new(region: Region, title: Str, threshold: Threshold) -> Generator {
+  site = Site.new(region, title, threshold)
+  Generator { trails: Trails.new(site), site }
+}
+
+// Passes `add` the path and the contents of each file.
+pub fn Generator.generate<E>(self, part: Part, add: fn(Str, Str) fails E) {
+  match part {
+    :front => {
+      add("style.css", stylesheet)
+      add("index.html", front.index_page(@site).text())
+      add(layout.method_path, method_page.render(@site).text())
+    }
+    :tax(id) => add(@site.tax_path(id), tax_page.render(@site, id).text())
+    :fund(id) => add(@site.fund_path(id), fund_page.render(@site, id).text())
+    :receipt(area, home) => {
+      region = @site.region
+      owed = bill.bill_for(region, area, region.homes[home].value)
+      sample = Sample {
+        area,
+        home,
+        receipt: receipt.receipt_for(region.budget, owed, @site.threshold),
+      }
+
+      add(@site.receipt_path(area, home), receipt_page.render(@site, sample).text())
+      for at, path in sample.line_paths(@site) {
+        add(path, line_page.render(@site, @trails, sample, sample.receipt.lines[at]).text())
       }
     }
   }

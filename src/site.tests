@@ -8,7 +8,7 @@ import ./region { Home }
 
 fn files_of(region: Region, threshold: Threshold = 1) -> Map<Text, Text> {
   var files = Map<Text, Text>()
-  generate(region, "Receipts", threshold, (path, contents) => {
+  fixtures.generate(region, "Receipts", threshold, (path, contents) => {
     expect not files.has(path)
     files[path] = contents
   })
