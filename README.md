@@ -18,9 +18,17 @@ what's spent, tied and left of each service, and where each $100 of each tax end
 a bill are folded into groups. `--fold-below 2.5` changes that share, and 0 folds nothing.
 
 A build replaces the last one whole, along with any edits to its pages. It refuses a folder that has
-any other file in it, but may lose one that's saved there while it runs. The exit code is 1 for a
-mistake in the data, 2 for a wrong command or a file that can't be read, 3 if the site can't be
-saved, and 101 if what it prints can't be written.
+any other file in it that isn't hidden, but may lose one that's saved there while it runs. The exit
+code is 1 for a mistake in the data, 2 for a wrong command or a file that can't be read, 3 if the
+site can't be saved, and 101 if what it prints can't be written.
+
+A file or folder is *hidden* if its name starts with a dot, or is exactly `Thumbs.db` or
+`desktop.ini` in any capitals. So is everything inside a hidden folder. Only names below the site's
+folder count. Hidden things don't stop a build, and aren't counted or mentioned:
+- `.DS_Store`, `Thumbs.db` and `desktop.ini` files are litter, and go with the old site, unless
+  they're in a hidden folder.
+- The rest, such as `.git` or `.htaccess`, are copied into the new site. If one can't be, as when
+  it's unreadable, the build stops rather than lose it (see NOTES.md).
 
 ## The data
 Copy example/, which is a made-up county, and edit its nine files. Save them as "CSV UTF-8". You
@@ -98,8 +106,10 @@ These are proved of tied money, for any data that it loads:
 
 And these are proved of the commands:
 - If any row or file of the data is refused, nothing is written. `check` and `costs` never write.
-- A build writes nothing unless all that it found in the site's folder is a folder, or a plain file
-  on the last build's list.
+- A build writes nothing unless all that it found in the site's folder is a folder, a plain file on
+  the last build's list, or hidden.
+- A build picks each hidden thing that it found to be kept, except litter and its own list of files.
+  It picks no file that isn't hidden, and so no old page. Making the copies is only tested.
 
 Those proofs start once a file has been split into cells, and stop at the amounts, before they're
 printed or put on a page. These are only tested:
@@ -115,6 +125,8 @@ printed or put on a page. These are only tested:
   includes dividing a service's tied money among its funds and its sources.
 - That a build finds everything in the site's folder, including links and hidden folders, that it
   writes and reads its list of files correctly, and that it looks again once the pages are written.
+- Which names are hidden and which are litter, that the copies match, that one that has gone out of
+  date stops the build, and that hidden things change no page.
 - That a build leaves the old site or the new one after a crash, a power cut or a failing disk.
 
 It isn't proved that the program never crashes. Overflow and indexes are checked as it runs, and a
