@@ -101,20 +101,25 @@ These are proved of tied money, for any data that it loads:
 - A service's tied money is never more than all the funds spend on it.
 - The services' tied money adds up to the tied revenues and `raises`, to the cent.
 - Each tied source is divided only among the services in its earmark. Reading a revenue's row, and
-  taking each part off the right spending, are only tested.
-- A tax with no earmark has no share in a service whose spending has all been used up.
+  counting each part toward the right service, are only tested.
+- A tax with no earmark is given no share of a service that tied money wholly covers. That receipts
+  follow those shares is only tested. A service with under a cent left may show $0.00 left, and
+  still get a share.
 
 And these are proved of the commands:
 - If any row or file of the data is refused, nothing is written. `check` and `costs` never write.
-- A build writes nothing unless all that it found in the site's folder is a folder, a plain file on
-  the last build's list, or hidden.
-- A build picks each hidden thing that it found to be kept, except litter and its own list of files.
-  It picks no file that isn't hidden, and so no old page. Making the copies is only tested.
+- A build writes nothing if it finds someone else's file in the site's folder. It accepts only
+  folders, hidden things, and plain files whose names are on the list that the last build left.
+- Of what it finds there, a build chooses to keep everything that's hidden, except litter and that
+  list. It chooses no other file, and so no old page. That what it chose reaches the new site is
+  only tested.
 
-Those proofs start once a file has been split into cells, and stop at the amounts, before they're
-printed or put on a page. These are only tested:
+Those proofs start once a file has been read and split into cells. They stop at the amounts, before
+those are printed or put on a page. These are only tested:
+- Reading the files, and telling a revenues.csv that's left out from one that can't be read.
 - Splitting the files into cells, reading a number, and whether two spellings are the same name.
-- Loading the other seven files, finding each kind of mistake, and accepting data that has none.
+- Loading every file but districts.csv and taxes.csv, finding each kind of mistake, and accepting
+  data that has none.
 - How much of a tax each service gets after transfers. That's compared with two models, and with the
   rule that following all of a budget's money gives each service exactly its budget.
 - The order of tied sources, how much each takes off each spending and transfer, which are refused,
@@ -130,4 +135,4 @@ printed or put on a page. These are only tested:
 - That a build leaves the old site or the new one after a crash, a power cut or a failing disk.
 
 It isn't proved that the program never crashes. Overflow and indexes are checked as it runs, and a
-failed check stops it with exit code 101.
+failed check stops it with exit code 101. REVIEWS.md lists the known bugs.
