@@ -72,3 +72,62 @@ Each of these was seen, and could hurt someone. NOTES.md already names the first
 - 2,000 areas, 800 districts and 4,000 funds: `check` takes 0.5 s, and `build` 17 s for 235,000 files.
 
 Nothing was run on a Mac or Windows.
+
+## 2027-01-09, at 8999727
+This review looked where the one above didn't: at the pages, the command line, failing writes, and
+counties whose funds are all linked. It found no new bug. The code hasn't changed, so the two bugs
+above are still open.
+
+### For the owner to decide
+Each of these was seen. The first two use one made-up county. Each town has two taxes and five funds,
+and its general fund pays into the other four. All the general funds spend on the same 20 services.
+It's *linked* if each town also pays the county $20,000, and gets $50,000 from it.
+- **A linked county's site is 25 times the size, and its line pages are hard to read.** With 130
+  towns and three homes, it's 713 MB, against 29 MB unlinked. A town's tax lists 131 routes for one
+  service, one through every other town, with no amount beside any. One "Everything else" page has
+  1,610 routes.
+- **A very large linked county takes minutes to check.** With 800 towns and three grants in each,
+  `check` took 206 s and 766 MB, against 0.06 s unlinked. NOTES.md gives this limit only for tied
+  sources, but with no tied money it still took 33 s. With 130 towns it's under a second.
+- **A line's page can name a district that doesn't cover the area.** In the example, Downtown
+  Millbrook's "Fire and rescue" page gives a budget of $6,000,000, and says that the Rural Fire
+  District's levy pays $1,967,142.86 of it. The city's own fire budget is $3,900,000, with none of it
+  tied, and the page doesn't say that its figures span districts. The receipt itself keeps rule 4.
+- **A source's amounts on the pages needn't add up to what was entered.** In the example, the five
+  amounts for "State school aid" add up to $24,500,000.01, and those for the operating levy are a
+  cent short. In a generated town, a $0.05 grant was shown as paying $0.06 of one service. This
+  follows the rounding in NOTES.md, and each service's total is right.
+- **A shared link can come to show another area's receipt.** Names with no Latin letters or digits
+  get the addresses `page`, `page--2` and so on, in file order. With areas 北区, 南区 and 东区, adding one
+  at the top of areas.csv made each old address show a different area.
+- **A site that has lost `.tax-receipts-files` can't be rebuilt until it's emptied.** After
+  `cp -r site/* copy/`, building in copy/ exits with 3, saying that the program didn't write one of
+  its own pages. Neither README.md nor NOTES.md names that file.
+- **Three refusals aren't in README.md or NOTES.md.** None loses anything.
+  - The folder above the site has to be writable. If it isn't, as is usual above a web server's
+    folder, the message blames the site's own folder: "html: access is denied". This was tried as
+    root with no capabilities.
+  - A site's folder that belongs to another user is refused, so two volunteers can't take turns.
+  - A data file can't be a link to outside the data folder. The message tells the volunteer to edit
+    package.stet.
+- **Some files from a spreadsheet are refused with no advice.** Lines that end in CR alone give "a CR
+  isn't followed by an LF". An empty row above the headings, saved as `,`, gives 'the column "home"
+  is missing'.
+
+### What else was tried, and held
+- 17,000 generated towns through `build`, with amounts from a cent to $100 billion, and folding from
+  0 to 100%. None panicked. In the 12,000 that were accepted, every table adds up, every link leads
+  to a page, no amount is negative, every route follows the budget's transfers and spending, and the
+  funds' tied amounts add up to what `costs` prints.
+- The largest totals: $1 quadrillion of spending with 980 grants, and a bill of $1 quadrillion.
+- 5,000 services: 30 receipts take 1 s, or 5 s for 149,000 files with nothing folded.
+- A write that fails part way, too few open files, and Ctrl-C. The failed write left the old site
+  unchanged, and the next build cleared away what Ctrl-C had left.
+- 300 builds while `.DS_Store` files came and went, and 200 while a page was being read. No build
+  failed, and the page was always there and whole.
+- Options in any position, odd `--title` and `--fold-below` values, paths that aren't UTF-8, a full
+  or closed output, a file or a broken link as the site, and a list of files with CR LF or a BOM.
+- UTF-16, semicolons for commas, empty files, a file pasted in twice, and a mistake's line number
+  after a cell of several lines.
+
+The pages were read as text, not in a browser. Nothing was run on a Mac or Windows.
