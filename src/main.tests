@@ -1,7 +1,7 @@
 // These tests run the real main on a simulated machine.
 import server/scenarios {
-  CommandResult, check_all_or_nothing, check_concurrent, read_file, remove_file, run_command,
-  write_file,
+  CommandResult, check_all_or_nothing, check_concurrent, main_host, read_file, remove_file,
+  run_command, write_file,
 }
 import ./fixtures { small_county }
 
@@ -405,5 +405,56 @@ test "a removed home's pages go, though a hidden file beside them stays" with sc
     expect_built("1 receipt, in 8 files")
     expect read_file("site/receipts/center/house/.notes") == "mine"
     expect scenarios.count_files_containing("House") == 0
+  })
+}
+
+const police_grant = "source,fund,amount,earmark\nPolice grant,General,2000,Police\n"
+
+// Every command exits with 2, names each of these, and writes nothing.
+fn expect_unread(names: [Text]) {
+  refusal = run_command("check data")
+  expect refusal.exit_code == 2 and refusal.stdout == ""
+  expect names.all(name => refusal.stderr.contains(name))
+  expect run_command("costs data") == refusal and run_command("build data site") == refusal
+  expect not main_host().edit_disk(disk => disk.is_folder("site"))
+}
+
+test "revenues that were saved under another name stop every command" with scenarios {
+  with_small_town(() => {
+    name = each("Revenues.csv", "revenues.csv.csv")
+    write_file("data/{name}", police_grant)
+    expect_unread([name])
+  })
+}
+
+test "other names don't matter beside revenues.csv, or if they start another way" with scenarios {
+  with_small_town(() => {
+    if each(true, false) {
+      write_file("data/revenues.csv", "source,fund,amount,earmark\n")
+      write_file("data/REVENUE 2026.csv", police_grant)
+    } else {
+      write_file("data/old-revenues.csv", police_grant)
+      write_file("data/notes.txt", "Ask the assessor.\n")
+    }
+
+    expect_costs("""
+      Police: $8,000.00 spent, $0.00 tied, $8,000.00 left
+      Libraries: $2,000.00 spent, $0.00 tied, $2,000.00 left
+      Total: $10,000.00 spent, $0.00 tied, $10,000.00 left
+      Town: General levy: Police $80.00; Libraries $20.00
+      """)
+  })
+}
+
+test "revenues.csv is used, whatever is beside it" with scenarios {
+  with_small_town(() => {
+    write_file("data/revenues.csv.csv", police_grant)
+    write_file("data/revenues.csv", police_grant)
+    expect_costs("""
+      Police: $8,000.00 spent, $2,000.00 tied, $6,000.00 left
+      Libraries: $2,000.00 spent, $0.00 tied, $2,000.00 left
+      Total: $10,000.00 spent, $2,000.00 tied, $8,000.00 left
+      Town: General levy: Police $75.00; Libraries $25.00
+      """)
   })
 }

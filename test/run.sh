@@ -12,6 +12,18 @@ grep -qxF 'Millbrook Riverside, Typical house: $4,435.85' bills
 grep -qxF 'Restaurant inspections: $310,000.00 spent, $310,000.00 tied, $0.00 left' costs
 test "$(grep -c 'Restaurant inspections' costs)" = 1
 
+# A link at revenues.csv is followed, and one that's broken isn't taken for having no revenues.
+cp -r "$example" linked
+mv linked/revenues.csv linked/2026.csv
+ln -s 2026.csv linked/revenues.csv
+"$PROGRAM" costs linked | cmp - costs
+rm linked/2026.csv
+status=0
+"$PROGRAM" build linked site 2> errors || status=$?
+test "$status" = 2
+grep -qF revenues.csv errors
+test ! -e site
+
 # A web server can read the pages, and a real link or pipe in the site stops a build.
 umask 022
 "$PROGRAM" build "$example" site > /dev/null
