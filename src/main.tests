@@ -1,8 +1,10 @@
 // These tests run the real main on a simulated machine.
+import file_details
 import server/scenarios {
   CommandResult, check_all_or_nothing, check_concurrent, main_host, read_file, remove_file,
   run_command, write_file,
 }
+import system { FakeDisk }
 import ./fixtures { small_county }
 
 // Runs a test's commands on a machine that has the small county in the folder "data".
@@ -457,4 +459,61 @@ test "revenues.csv is used, whatever is beside it" with scenarios {
       Town: General levy: Police $75.00; Libraries $25.00
       """)
   })
+}
+
+test "misnamed revenues are what's reported, whatever else is wrong with the data" with scenarios {
+  with_small_town(() => {
+    write_file("data/Revenues.csv", police_grant)
+    file = each(Sheet.all.filter(sheet => sheet is not :revenues)).file()
+    if each(true, false) { remove_file("data/{file}") } else { write_file("data/{file}", "?") }
+    expect_unread(["Revenues.csv"])
+  })
+}
+
+type Ending = Text where it.size <= 40 and not it.has('/') and not it.has('\0')
+type Holder = file | folder | link | broken_link | link_to_itself
+
+// Something in the data folder whose name starts with "revenue". With no spelling, it's called
+// revenues.csv.
+data Saved { holder: Holder, spelling: ([Bool; 7], Ending)? }
+
+fn Saved.name(self) -> Text {
+  (capitals, ending) = @spelling else return "revenues.csv"
+  var name = ""
+  for at, letter in "revenue".bytes {
+    name.push(if capitals[at] { letter.upper_ascii() } else { letter })
+  }
+
+  name + ending
+}
+
+fn Saved.make(self) {
+  path: Path = "data/{@name()}"
+  match @holder {
+    :file => io.save(path, small_county(:revenues) + "Fines,General,5,Police\n")
+    :folder => io.make_folders(path)
+    :link => file_details.make_symlink("grants.csv", path)
+    :broken_link => file_details.make_symlink("gone.csv", path)
+    :link_to_itself => file_details.make_symlink(system.any_path(@name()), path)
+  }
+}
+
+test "whatever is saved under a name for revenues is used or refused" (things: List<Saved>)
+    with Fs, Disk, FileInfo, FileControl = FakeDisk.new() {
+  io.make_folders("data")
+  for file in Sheet.all {
+    if file is not :revenues { io.save("data/{file.file()}", small_county(file)) }
+  }
+
+  io.save("data/grants.csv", small_county(:revenues) + "Fines,General,5,Police\n")
+  saved = things.group_by(thing => thing.name()).map((_, namesakes) => namesakes[0])
+  for thing in saved { thing.make() }
+
+  if saved.any(thing => thing.name() == "revenues.csv" and thing.holder is :file | :link) {
+    expect read_region("data").revenues.map(revenue => revenue.name) == ["Fines"]
+  } else if saved.is_empty() {
+    expect read_region("data").revenues.is_empty()
+  } else {
+    expect read_region("data") fails _
+  }
 }
