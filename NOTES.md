@@ -21,6 +21,8 @@
 10. Just looking at the site's folder never makes my next build fail.
 11. The pages are the same, byte for byte, with or without hidden files, and no page of a home or an
     area that I've removed is left behind.
+12. Revenues that I saved under a name that starts with "revenue" are used or refused, never passed
+    over, unless there's a revenues.csv that can be read.
 
 ## Limits
 - The program changes nothing but the site's folder. That's checked before the pages are written,
@@ -83,6 +85,8 @@
   or all taxes on one home may total up to $1 quadrillion.
 - Only the first file with mistakes is reported, in the order of README.md's table. Tied money
   comes off once taxes.csv has been read, so a revenue that overdraws is only reported then.
+- Revenues that are misnamed or can't be read are reported before any other fault in the data. With
+  no revenues.csv, a data folder that can't be listed is refused too.
 - The site's folder can't be a link or be given as `.`, and the folder above it has to exist.
 - In the site's folder, a link is someone else's file even if it has a page's name.
 - A site's folder that's been given to another group, such as a web server's, is refused with

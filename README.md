@@ -31,8 +31,12 @@ folder count. Hidden things don't stop a build, and aren't counted or mentioned:
   it's unreadable, the build stops rather than lose it (see NOTES.md).
 
 ## The data
-Copy example/, which is a made-up county, and edit its nine files. Save them as "CSV UTF-8". You
-may leave out revenues.csv.
+Copy example/, which is a made-up county, and edit its nine files. Save them as "CSV UTF-8".
+
+You may leave out revenues.csv. But if there's no revenues.csv to read, and anything in the data
+folder has a name that starts with "revenue", in any capitals, every command names it, writes nothing
+and exits with 2. That catches `Revenues.csv`, `revenues.csv.csv` and a broken link. If revenues.csv
+can be read, even with only its headings, other files don't matter.
 
 | File | One row for each | Columns | Optional columns |
 |-|-|-|-|
@@ -116,7 +120,8 @@ And these are proved of the commands:
 
 Those proofs start once a file has been read and split into cells. They stop at the amounts, before
 those are printed or put on a page. These are only tested:
-- Reading the files, and telling a revenues.csv that's left out from one that can't be read.
+- Reading the files, and telling revenues that are left out from ones that are misnamed or can't be
+  read.
 - Splitting the files into cells, reading a number, and whether two spellings are the same name.
 - Loading every file but districts.csv and taxes.csv, finding each kind of mistake, and accepting
   data that has none.

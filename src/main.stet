@@ -37,15 +37,32 @@ Build is cli.Cli { fold_below as "--fold-below PERCENT" }
 
 data NotSaved { reason: Text }
 
-fn read_sheet(folder: Path, file: Sheet) -> Text {
-  io.read_text("{folder}/{file.file()}") catch e {
-    if e.reason is :missing and file is :revenues { return file.header() }
-    if e.reason is not :not_utf8 { fail e }
-    fail Invalid { problems: [file.problem("it isn't UTF-8. Save it as \"CSV UTF-8\"")] }
+// There's no revenues.csv to read, but these names look as if they were meant for it.
+data UnreadRevenues { names: List<Text> }
+
+fn read_sheet(folder: Path, file: Sheet) -> List<u8> { io.read("{folder}/{file.file()}") }
+
+// Revenues may be left out, so a slip in the file's name would otherwise change every receipt with
+// no message. If there's no data folder at all, reading the other files says so.
+fn read_revenues(folder: Path) -> List<u8> {
+  read_sheet(folder, :revenues) catch e {
+    if e.reason is not :missing | :not_folder { fail e }
+    all = io.list_names(folder) catch io.Error { reason: :missing | :not_folder, .. } { [] }
+    names = all.filter(name => name.bytes.starts_with_no_case_ascii("revenue"))
+    if not names.is_empty() { fail UnreadRevenues { names } }
+    Sheet.revenues.header().into_bytes()
   }
 }
 
-fn read_region(folder: Path) -> Region { loading.load(file => read_sheet(folder, file)) }
+fn read_region(folder: Path) -> Region {
+  // This comes first, so that a mistake in another file doesn't hide unread revenues.
+  revenues = read_revenues(folder)
+  loading.load(file => {
+    contents = if file is :revenues { revenues } else { read_sheet(folder, file) }
+    contents.into_text()
+      else fail Invalid { problems: [file.problem("it isn't UTF-8. Save it as \"CSV UTF-8\"")] }
+  })
+}
 
 // Volunteers can compare these with real bills before they publish.
 fn print_bills(region: Region) {
@@ -127,6 +144,10 @@ fn main() -> u8 {
     return match failure {
       Invalid(invalid) => report(1, invalid.problems.map(problem => problem.describe()))
       io.Error(e) => report(2, ["tax-receipts: {e.unquoted()}"])
+      UnreadRevenues(unread) => report(2, unread.names.map(name => {
+        "tax-receipts: the data has \"{name}\", but no revenues.csv that can be read. "
+          + "Save the revenues as revenues.csv, or move this out of the folder"
+      }))
       NotSaved(e) => report(3, ["tax-receipts: can't save the site: {e.reason}"])
     }
   }

@@ -58,6 +58,8 @@ test "a missing file or a wrong command exits with 2" with scenarios {
       stderr: "tax-receipts: data/transfers.csv: no such file or folder\n",
     }
 
+    expect run_command("check nowhere").stderr
+      == "tax-receipts: nowhere/services.csv: no such file or folder\n"
     expect run_command("check").exit_code == 2
     expect run_command("--help").stdout.contains("usage")
   })
@@ -423,9 +425,10 @@ fn expect_unread(names: [Text]) {
 
 test "revenues that were saved under another name stop every command" with scenarios {
   with_small_town(() => {
-    name = each("Revenues.csv", "revenues.csv.csv")
-    write_file("data/{name}", police_grant)
-    expect_unread([name])
+    names: List<Text> = ["Revenues.csv", "revenues.csv.csv"]
+    saved = each(names[..1], names[1..], names[..])
+    for name in saved { write_file("data/{name}", police_grant) }
+    expect_unread(saved)
   })
 }
 
