@@ -5,6 +5,7 @@ import ./fixtures {
 import ./loading
 import ./money { Amount, Usd, dollars, percent, short_dollars }
 import ./region { Home }
+import ./sheet { Sheet }
 
 fn files_of(region: Region, threshold: Threshold = 1) -> Map<Text, Text> {
   var files = Map<Text, Text>()
@@ -212,6 +213,49 @@ test "a line's page gives its service's budget, and the tied sources that help p
 
   untied = page_at(county_files(), "receipts/town/house/line-fire.html")
   expect untied.contains("Its whole budget is $20 a year.") and not untied.contains("Tied")
+}
+
+table town_with_two_fire_services(file: Sheet) -> Str {
+  :services  => "Fire,Safety"
+  :funds     => "City Fund\nRural Fund"
+  :spending  => "City Fund,Fire,6000\nRural Fund,Fire,4000"
+  :transfers => ""
+  :revenues  => "State grant,City Fund,500,Fire"
+  :areas     => "Center\nHills"
+  :districts => "City,Center\nRural,Hills"
+  :taxes     => "City,General levy,8,City Fund,,\nRural,Fire levy,2,Rural Fund,Fire,2000\nRural,Engine levy,1,Rural Fund,Fire,1000"
+  :homes     => "House,100000"
+}
+
+// Takes each file without its headings. A tax's row ends with what it raises.
+fn files_from_rows(rows_of: fn(Sheet) -> Text) -> Map<Text, Text> {
+  files_of(loading.load(file => {
+    "{file.header()}{if file is :taxes { ",raises" } else { "" }}\n{rows_of(file)}"
+  }))
+}
+
+test "a line's page says that a budget spans areas, and gives other areas' taxes one last row" {
+  files = files_from_rows(file => town_with_two_fire_services(file))
+  expect files.size == 12
+
+  center = page_at(files, "receipts/center/house/line-fire.html")
+  expect rows_in(center, "Tied money in its budget") == [
+    "State grant Paid into City Fund $500.00",
+    "Taxes not charged in Center $3,000.00",
+    "Total $3,500.00",
+  ]
+  expect words_in(center).contains(
+    "Its whole budget is $10,000 a year. "
+      + "That's the total for all funds, including any that serve other areas."
+  )
+
+  expect rows_in(page_at(files, "receipts/hills/house/line-fire.html"), "Tied money in its budget")
+    == [
+      "Rural: Fire levy $2,000.00",
+      "Rural: Engine levy $1,000.00",
+      "State grant Paid into City Fund $500.00",
+      "Total $3,500.00",
+    ]
 }
 
 test "a folded line's page gives the budget of each service in it" {
