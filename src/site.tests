@@ -1,3 +1,4 @@
+import ./costs
 import ./counties { County, area_count, district_count, district_of, numbers, tax_count }
 import ./fixtures {
   AreaNumber, Levy, Row, RowAmount, fund_count, region_of, service_count, small_county,
@@ -704,4 +705,58 @@ test "the pages count each grant once, only toward its purposes, and change no b
   }
 
   expect all_tied == grants.sum(grant => Usd(grant.amount))
+}
+
+// Every fund of a generated county has room for these too.
+test "an area's pages name no district that doesn't cover it, and still count all tied money" (
+  seed: u32,
+  raises: [GrantAmount; tax_count],
+  threshold: Threshold,
+) {
+  county = counties.generate(seed)
+  region = loading.load(file => {
+    var lines = county.text_of(file).lines().map(line => Text(line))
+    if file is :taxes {
+      lines[0].add(",raises")
+      for tax, amount in raises { lines[tax + 1].add(",{amount}") }
+    }
+
+    lines.join("\n")
+  })
+
+  files = files_of(region, threshold)
+  for path, page in files {
+    if not path.starts_with("receipts/") { continue }
+    area = number_after(heading_of(page_at(files, "{path.cut_last('/').0}/index.html")), "Area")
+    for district in 0..district_count {
+      if not county.is_covered(area, district) { expect not page.contains("District {district}") }
+    }
+
+    if path.ends_with("index.html") { continue }
+    headings = between(page, "<h2>", "</h2>")
+    services = if headings.is_empty() { List.filled(1, heading_of(page)) } else { headings }
+    expect rows_in(page, "Tied money in its budget") == services.flat_map(
+      name => tied_rows(county, area, region.costs[number_after(name, "Service")])
+    )
+  }
+}
+
+// Returns what an area's residents should read of a service's tied money, if it's all from taxes.
+fn tied_rows(county: County, area: Int, cost: costs.Cost) -> List<Text> {
+  var rows = List<Text>(), elsewhere = Usd(0)
+  for entry in cost.by_source.entry_list().sorted_by(entry => -entry.value) {
+    :tax(id) = entry.key else panic("there are no revenues")
+    if county.is_covered(area, district_of(Int(id))) {
+      rows.push("{tax_name(Int(id))} {dollars(entry.value)}")
+    } else {
+      elsewhere += entry.value
+    }
+  }
+
+  if elsewhere > 0 {
+    rows.push("Taxes not charged in Area {area} {dollars(elsewhere)}")
+  }
+
+  if cost.tied > 0 { rows.push("Total {dollars(cost.tied)}") }
+  rows
 }
