@@ -63,6 +63,8 @@
   and leave out a source that gets no cent. A transfer's is rounded to the nearest cent.
 - Money that's passed to another district's fund is followed to its services, even if that district
   doesn't cover the area. It's shown as the tax of the district that charged it.
+- A line's page gives a service's budget for all funds, and says so. In its table of tied money, the
+  taxes that the area isn't charged share the last row. Revenues keep their own, whatever their fund.
 - If an earmark's name is both a group and a service in that group, it means just the service. If
   the service is in another group, the earmark is refused.
 - A fund is refused if its incoming transfers, revenues and `raises` exceed what it pays out, since

@@ -202,18 +202,22 @@ test "a fund's page shows how much of each spending and transfer is tied" {
   expect rows_in(library, "What it spends")[0] == "Books $20.00 tied, $30.00 left $50.00"
 }
 
+const for_all_funds = "That's the total for all funds, including any that serve other areas."
+
 test "a line's page gives its service's budget, and the tied sources that help pay for it" {
   files = tied_county_files()
   books = page_at(files, "receipts/farms/house/line-books.html")
-  expect words_in(books)
-    .contains("Its whole budget is $50 a year. Tied money pays for $20 of that, which leaves $30.")
+  expect words_in(books).contains(
+    "Its whole budget is $50 a year. {for_all_funds} Tied money pays for $20 of that, which leaves $30."
+  )
   expect rows_in(books, "Tied money in its budget")
     == ["State <grant> Paid into General $15.00", "Fines Paid into Library $5.00", "Total $20.00"]
   expect rows_in(page_at(files, "receipts/town/house/line-police.html"), "Tied money in its budget")
     == ["City: Guard $30.02", "Total $30.02"]
 
   untied = page_at(county_files(), "receipts/town/house/line-fire.html")
-  expect untied.contains("Its whole budget is $20 a year.") and not untied.contains("Tied")
+  expect words_in(untied).contains("Its whole budget is $20 a year. {for_all_funds}")
+  expect not untied.contains("Tied")
 }
 
 table town_with_two_fire_services(file: Sheet) -> Str {
@@ -245,10 +249,7 @@ test "a line's page says that a budget spans areas, and gives other areas' taxes
     "Taxes not charged in Center $3,000.00",
     "Total $3,500.00",
   ]
-  expect words_in(center).contains(
-    "Its whole budget is $10,000 a year. "
-      + "That's the total for all funds, including any that serve other areas."
-  )
+  expect words_in(center).contains("Its whole budget is $10,000 a year. {for_all_funds}")
 
   expect rows_in(page_at(files, "receipts/hills/house/line-fire.html"), "Tied money in its budget")
     == [

@@ -4,7 +4,7 @@ import ../bill { Payment }
 import ../budget { ServiceId }
 import ../costs { Cost }
 import ../flow { Outlet, Routes }
-import ../money { dollars, percent, short_dollars }
+import ../money { Usd, dollars, percent, short_dollars }
 import ../receipt { Item, Line }
 import ../region { TaxId }
 import ../tied { Source }
@@ -13,7 +13,11 @@ import ./receipt_page { Sample }
 
 // How each tax reaches each service, and what else pays for it. That's the same for every home, so
 // it's written just once.
-pub type Trails { by_payment: Map<(TaxId, ServiceId), List<Html>>, budgets: List<Html> }
+pub type Trails { by_payment: Map<(TaxId, ServiceId), List<Html>>, budgets: List<ServiceBudget> }
+
+// A service's budget, and a row for each of its tied sources, largest first.
+data ServiceBudget { summary: Html, tied: Usd, rows: List<TiedRow> }
+data TiedRow { source: Source, amount: Usd, html: Html }
 
 pub fn Trails.new(site: Site) -> Trails {
   var by_payment = Map<(TaxId, ServiceId), List<Html>>()
@@ -23,21 +27,48 @@ pub fn Trails.new(site: Site) -> Trails {
     }
   }
 
-  Trails { by_payment, budgets: site.region.costs.map(cost => budget_section(site, cost)) }
+  Trails { by_payment, budgets: site.region.costs.map(cost => service_budget(site, cost)) }
 }
 
-fn budget_section(site: Site, cost: Cost) -> Html {
-  budget = "Its whole budget is {short_dollars(cost.spent)} a year."
-  if cost.tied == 0 { return paragraph(budget) }
+fn service_budget(site: Site, cost: Cost) -> ServiceBudget {
+  var summary = "Its whole budget is {short_dollars(cost.spent)} a year. "
+    + "That's the total for all funds, including any that serve other areas."
+  if cost.tied > 0 {
+    left = short_dollars(cost.spent - cost.tied)
+    summary.add(" Tied money pays for {short_dollars(cost.tied)} of that, which leaves {left}.")
+  }
 
-  rows = cost.by_source.entry_list()
-    .sorted_by(entry => -entry.value)
-    .map(entry => layout.amount_row(source_label(site, entry.key), entry.value))
-  """
-    <p>{budget} Tied money pays for {short_dollars(cost.tied)} of that, which leaves
-    {short_dollars(cost.spent - cost.tied)}.</p>
-    {amount_table("Tied money in its budget", rows, cost.tied)}
-    """
+  rows = cost.by_source.map((source, amount) => {
+    TiedRow { source, amount, html: layout.amount_row(source_label(site, source), amount) }
+  })
+
+  ServiceBudget {
+    summary: paragraph(summary),
+    tied: cost.tied,
+    rows: rows.sorted_by(row => -row.amount),
+  }
+}
+
+// A tax that isn't on the bill isn't named, or a resident would think that it pays for their own
+// area's service.
+fn tied_table(site: Site, sample: Sample, budget: ServiceBudget) -> Html {
+  if budget.tied == 0 { return "" }
+
+  var rows = List<Html>(), elsewhere = Usd(0)
+  for row in budget.rows {
+    if row.source is :tax(id) and not sample.receipt.bill.charges.any(charge => charge.tax == id) {
+      elsewhere += row.amount
+    } else {
+      rows.push(row.html)
+    }
+  }
+
+  if elsewhere > 0 {
+    area = site.region.areas[sample.area]
+    rows.push(layout.amount_row("Taxes not charged in {area.name}", elsewhere))
+  }
+
+  amount_table("Tied money in its budget", rows, budget.tied)
 }
 
 fn source_label(site: Site, source: Source) -> Html {
@@ -81,6 +112,7 @@ fn reason_for_folding(site: Site, line: Line) -> Text {
 
 fn item_section(site: Site, trails: Trails, sample: Sample, item: Item, is_folded: Bool) -> Html {
   service = site.region.budget.services[item.service]
+  budget = trails.budgets[Int(item.service)]
   heading: Html = if is_folded { "<h2>{service.name}</h2>" } else { "" }
   rows = item.payments
     .sorted_by(payment => -payment.amount)
@@ -89,7 +121,8 @@ fn item_section(site: Site, trails: Trails, sample: Sample, item: Item, is_folde
     {heading}
     {paragraph(service.about)}
     {amount_table("Taxes that pay for it", rows, item.amount)}
-    {trails.budgets[Int(item.service)]}
+    {budget.summary}
+    {tied_table(site, sample, budget)}
     """
 }
 
