@@ -520,3 +520,11 @@ test "whatever is saved under a name for revenues is used or refused" (things: L
     expect read_region("data") fails _
   }
 }
+
+test "areas with like names, or with no Latin letters, each get their own pages" with scenarios {
+  with_small_town(() => {
+    write_file("data/areas.csv", "area\n北区\n南区\nZone A+\nZone A-\nCenter\n")
+    expect_built("5 receipts, in 20 files")
+    expect read_file("site/receipts/center/house/index.html") is not none
+  })
+}

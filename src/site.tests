@@ -761,3 +761,32 @@ fn tied_rows(county: County, area: Int, cost: costs.Cost) -> List<Text> {
   if cost.tied > 0 { rows.push("Total {dollars(cost.tied)}") }
   rows
 }
+
+// The small county, with these areas and homes.
+fn files_for(areas: [Text], homes: [Text]) -> Map<Text, Text> {
+  files_of(loading.load(file => match file {
+    :areas => "area\n{areas.join("\n")}"
+    :districts => "district,covers\nCounty,*\nCity,*"
+    :homes => "home,value\n{homes.map(home => "{home},100000").join("\n")}"
+    else => small_county(file)
+  }))
+}
+
+// Returns the heading at each receipt's address.
+fn receipts_in(files: Map<Text, Text>) -> Map<Text, Text> {
+  Map.of_pairs(files.filter_map((path, page) => if path.ends_with("/index.html") {
+    (path, heading_of(page))
+  } else {
+    none
+  }))
+}
+
+test "an area keeps its address when the areas are reordered, or one is added above them" {
+  areas: List<Text> = ["北区", "南区", "Zone A+", "Zone A-", "Center"]
+  before = receipts_in(files_for(areas, ["House"]))
+  expect before.size == 5
+  expect before.get("receipts/center/house/index.html") == "House in Center"
+
+  after = receipts_in(files_for(each(areas.reversed(), ["西区"] + areas), ["House"]))
+  for path, heading in before { expect after.get(path) == heading }
+}
