@@ -1,3 +1,4 @@
+import random
 import ./costs
 import ./counties { County, area_count, district_count, district_of, numbers, tax_count }
 import ./fixtures {
@@ -789,4 +790,78 @@ test "an area keeps its address when the areas are reordered, or one is added ab
 
   after = receipts_in(files_for(each(areas.reversed(), ["西区"] + areas), ["House"]))
   for path, heading in before { expect after.get(path) == heading }
+}
+
+// Names that are made of these often come out alike in an address, or have nothing to put in one.
+const name_pieces: List<Text> = [
+  "a",
+  "B",
+  "2",
+  " ",
+  "+",
+  "--",
+  "北",
+  "南",
+  "é",
+  "e\u{301}",
+  "\u{200b}",
+  "page",
+  "long".repeat(15),
+]
+
+type Piece = Int where 0 <= it < 13
+type Spelling = List<Piece> where 1 <= it.size <= 3
+type Spellings = List<Spelling> where it.size <= 5
+
+// Leaves out what the program refuses: a name that's blank, or is listed twice.
+fn names_from(spellings: [Spelling]) -> List<Text> {
+  var keys = Set.of(List<Text>.filled(1, ""))
+  (spellings.map(pieces => pieces.map(piece => name_pieces[piece]).join("")) + ["A"]).filter(
+    name => keys.add(sheet.key_of(name))
+  )
+}
+
+test "adding or reordering areas or homes never makes a saved link show another's receipt" (
+  areas: Spellings,
+  homes: Spellings,
+  seed: u32,
+) {
+  var rng = random.new(seed), area_names = names_from(areas), home_names = names_from(homes)
+  saved = receipts_in(
+    files_for(
+      area_names[..1 + rng.below(area_names.size)],
+      home_names[..1 + rng.below(home_names.size)],
+    )
+  )
+
+  rng.shuffle(edit area_names)
+  rng.shuffle(edit home_names)
+  now = receipts_in(files_for(area_names, home_names))
+  expect now.size == area_names.size * home_names.size
+  for path, heading in saved {
+    if now.get(path) is some(shown) { expect shown == heading }
+  }
+}
+
+test "funds, taxes and lines keep their addresses in any order" (spellings: Spellings, seed: u32) {
+  var rng = random.new(seed), names = names_from(spellings)
+  before = headings_with_a_fund_for_each(names)
+  rng.shuffle(edit names)
+  expect headings_with_a_fund_for_each(names) == before
+}
+
+// Each name is a fund, a tax and a service. Returns the heading of each page.
+fn headings_with_a_fund_for_each(names: [Text]) -> Map<Text, Text> {
+  files = files_from_rows(file => match file {
+    :services => names.map(name => "{name},All").join("\n")
+    :funds => names.join("\n")
+    :spending => names.map(name => "{name},{name},1").join("\n")
+    :transfers | :revenues => ""
+    :areas => "Center"
+    :districts => "市,*"
+    :taxes => names.map(name => "市,{name},1,{name},,").join("\n")
+    :homes => "House,100000"
+  })
+
+  Map.of_pairs(files.filter_map((path, page) => (path, try between(page, "<h1>", "</h1>").first())))
 }
