@@ -23,8 +23,11 @@
     area that I've removed is left behind.
 12. Revenues that I saved under a name that starts with "revenue" are used or refused, never passed
     over, unless there's a revenues.csv that can be read.
+13. Adding or reordering areas or homes never makes a saved link show another's receipt.
 
 ## Limits
+- A build doesn't remember earlier addresses. If "Zone A+" is removed or renamed, and "Zone A-" is
+  then the only name like it, that gets the plain `zone-a`, which may once have been the other's.
 - The program changes nothing but the site's folder. That's checked before the pages are written,
   and again after. A file that's saved there between that last check and the swap is lost, with no
   message. That gap is about a sixth of a large build's time, and more on a slow disk.
@@ -74,6 +77,10 @@
   comes last. An item is never folded by itself.
 - Two lines may have the same title, as when a service is called "Everything else". Both have the
   right amounts, and the folded one lists what's in it.
+- An address has the first 60 bytes of a name's words of a to z and 0 to 9, or else is `page`. If
+  different names would share one, or a name has no such word, each gets `--` and 16 hex digits of a
+  hash of that name, whatever its capitals and spacing. Areas, homes, funds, taxes and each
+  receipt's lines are compared among themselves. Titles that are the same are numbered: `--2`.
 - Names match whatever their capitals and spacing, including no-break spaces and invisible marks. A
   cell that has only those is blank.
 - A name, a tax, a transfer, a fund's source of revenue or its spending on a service that's entered

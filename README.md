@@ -17,6 +17,11 @@ what's spent, tied and left of each service, and where each $100 of each tax end
 `build` writes the site: open site/index.html, or copy the folder to any web host. Items under 1% of
 a bill are folded into groups. `--fold-below 2.5` changes that share, and 0 folds nothing.
 
+A page's address comes from its name, as in receipts/north-hills/typical-house/. Names that would
+share one, such as "Zone A+" and "Zone A-", and names with no Latin letter or digit, each get a code
+that depends on that name alone, as in `zone-a--f25579867817033a`. So adding or reordering areas or
+homes never makes a saved link show another's receipt, though it may then lead nowhere.
+
 A build replaces the last one whole, along with any edits to its pages. It refuses a folder that has
 any other file in it that isn't hidden, but may lose one that's saved there while it runs. The exit
 code is 1 for a mistake in the data, 2 for a wrong command or a file that can't be read, 3 if the
@@ -133,6 +138,7 @@ those are printed or put on a page. These are only tested:
 - What the pages say, and their links. Generated counties are followed from their files to the front
   page, the receipts, each charge's working, and the pages of lines, taxes and funds. That
   includes dividing a service's tied money among its funds and its sources.
+- Each page's address, and that adding or reordering names never gives it to another.
 - That a build finds everything in the site's folder, including links and hidden folders, that it
   writes and reads its list of files correctly, and that it looks again once the pages are written.
 - Which names are hidden and which are litter, that the copies match, that one that has gone out of
