@@ -197,7 +197,13 @@ test "a hidden file that's saved while the pages are written is kept" {
   expect io.read_text(in_site(name)) == "mine" and io.read_text("site/index.html") == "newer"
 }
 
-type Obstacle = pipe | unreadable_file | unreadable_folder | in_a_pages_place | unfinished_build
+type Obstacle =
+  | pipe
+  | unreadable_file
+  | unreadable_folder
+  | read_only_folder
+  | in_a_pages_place
+  | unfinished_build
 
 // Returns the name that the failure has to give.
 fn add_obstacle(obstacle: Obstacle) -> Text {
@@ -207,6 +213,7 @@ fn add_obstacle(obstacle: Obstacle) -> Text {
     :pipe => file_details.make_pipe("site/.tool/pipe", 0o600)
     :unreadable_file => file_details.chmod("site/.tool/mine", 0o200)
     :unreadable_folder => file_details.chmod("site/.tool", 0o300)
+    :read_only_folder => file_details.chmod("site/.tool", 0o555)
     :in_a_pages_place => {
       Fs.files["site/new.html/.mine"] = copy "mine".bytes
       return "new.html"

@@ -57,6 +57,21 @@ modes() { (cd "$1" && find . -printf '%p %y %m\n' | LC_ALL=C sort); }
 diff -r --no-dereference before site
 test "$(modes before)" = "$(modes site)"
 
+# A read-only hidden folder stops a build, which leaves it as it was, and nothing beside the site.
+mkdir site/.archive
+echo mine > site/.archive/file
+chmod 555 site/.archive
+read_only="$(modes site)"
+status=0
+"$PROGRAM" build "$example" site 2> errors || status=$?
+left="$(modes site)"
+chmod 755 site/.archive
+test "$status" = 3
+grep -qF .archive errors
+test "$left" = "$read_only"
+test -z "$(find . -name '.partial*')"
+rm -r site/.archive
+
 mkfifo site/.git/pipe
 refuses .git/pipe
 test -p site/.git/pipe
