@@ -226,15 +226,10 @@ fn add_obstacle(obstacle: Obstacle) -> Text {
   ".tool"
 }
 
-test "a hidden thing that can't be kept stops the build, and isn't lost" {
-  publish(["index.html"])
-  name = add_obstacle(each(Obstacle.all))
-  before = copy Fs.files
-  message = {
-    publish(["new.html"])
-    "it was built"
-  } catch failure {
-    match failure {
+// Builds the site, and returns what stopped that, if anything did.
+fn complaint_about(names: [Text]) -> Text? {
+  publish(names) catch failure {
+    return match failure {
       Occupied(occupied) => occupied.file
       Changed(_) => "it changed"
       io.Error(e) => e.unquoted()
@@ -242,7 +237,14 @@ test "a hidden thing that can't be kept stops the build, and isn't lost" {
     }
   }
 
-  expect message.contains(name)
+  none
+}
+
+test "a hidden thing that can't be kept stops the build, and isn't lost" {
+  publish(["index.html"])
+  name = add_obstacle(each(Obstacle.all))
+  before = copy Fs.files
+  expect complaint_about(["new.html"]) is some(message) and message.contains(name)
   expect Fs.files == before and io.list_names(".") == ["site"]
 }
 
@@ -301,4 +303,51 @@ test "someone's file that's saved during the copy stops the build" {
 test "litter that's left during the copy doesn't stop the build" {
   publish_while_copying(() => io.save("site/.DS_Store", "litter"))
   expect io.list_names("site") == [".git", manifest_name, "new.html"]
+}
+
+// The last holds only pages. The others are hidden, or are only there for what's hidden.
+const folder_names: [Text; 5] = [".git", ".git/refs", ".empty", "private", "pages"]
+
+type FolderNumber = Int where 0 <= it < 5
+type Mode = Int where 0 <= it <= 0o777
+
+// Root is bound by modes too if it has no capabilities, as in some containers.
+type Builder = volunteer | root | root_bound_by_modes
+
+fn folder_modes() -> List<Int?> { folder_names[..4].map(name => kind_mode_and_time(name)?.1) }
+
+test "whatever a folder's mode, a build keeps it or stops, and leaves nothing beside the site" (
+  builder: Builder,
+  number: FolderNumber,
+  mode: Mode,
+) {
+  if builder is :volunteer {
+    Fs.user = 1000
+    Process.own_user = 1000
+  }
+
+  publish(["pages/a.html"])
+  for name in [".git/refs", ".empty", "private"] { io.make_folders(in_site(name)) }
+  for name in [".git/refs/main", "private/.env"] { io.save(in_site(name), "mine") }
+  file_details.chmod(in_site(folder_names[number]), mode)
+
+  Fs.ignores_modes = true
+  (modes, files) = (folder_modes(), copy Fs.files)
+  Fs.ignores_modes = builder is :root
+  complaint = complaint_about(["pages/b.html"])
+  Fs.ignores_modes = true
+
+  expect folder_modes() == modes and io.list_names(".") == ["site"]
+  if complaint is some(message) {
+    expect message.contains(folder_names[number]) and Fs.files == files
+  }
+
+  if mode >= 0o700 or (builder is :root and folder_names[number] == "pages") {
+    expect complaint is none and io.exists("site/pages/b.html")
+  }
+}
+
+test "a hidden folder that's made read-only during the copy stops the build" {
+  expect publish_while_copying(() => file_details.chmod("site/.git", 0o555)) fails _
+  expect kind_mode_and_time(".git")?.1 == 0o555 and io.list_names(".") == ["site"]
 }
