@@ -107,3 +107,5 @@
 - A hidden thing that can't be kept stops the build with exit code 3, and is named: a pipe, a socket
   or a device, one that can't be read, one that changes while it's being copied, one whose place the
   new site needs, or what a killed build left inside this site (`.partial-tree-of-…`).
+- So does a folder to be kept that its owner may not read, write or enter, and any other folder in
+  the site that the builder may not write to, since the old site couldn't then be removed.

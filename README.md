@@ -34,6 +34,9 @@ folder count. Hidden things don't stop a build, and aren't counted or mentioned:
   they're in a hidden folder.
 - The rest, such as `.git` or `.htaccess`, are copied into the new site. If one can't be, as when
   it's unreadable, the build stops rather than lose it (see NOTES.md).
+- A read-only folder that's hidden, or has something hidden to keep in it, can't keep its permissions.
+  So the build stops with exit code 3, names it, and leaves the site as it was, with nothing beside
+  it. Make it writable (`chmod u+rwx`), or move it out of the site.
 
 ## The data
 Copy example/, which is a made-up county, and edit its nine files. Save them as "CSV UTF-8".
@@ -142,7 +145,7 @@ those are printed or put on a page. These are only tested:
 - That a build finds everything in the site's folder, including links and hidden folders, that it
   writes and reads its list of files correctly, and that it looks again once the pages are written.
 - Which names are hidden and which are litter, that the copies match, that one that has gone out of
-  date stops the build, and that hidden things change no page.
+  date stops the build, as does a read-only folder, and that hidden things change no page.
 - That a build leaves the old site or the new one after a crash, a power cut or a failing disk.
 
 It isn't proved that the program never crashes. Overflow and indexes are checked as it runs, and a

@@ -7,7 +7,7 @@ import ./bill
 import ./folding { Threshold }
 import ./loading { Invalid }
 import ./money { Usd, dollars }
-import ./publish { Changed, Occupied }
+import ./publish { Changed, Locked, Occupied }
 import ./region { AreaId, Region }
 import ./sheet { Sheet }
 import ./site
@@ -113,6 +113,8 @@ fn build(region: Region, folder: Path, options: Build) {
       reason: match failure {
         Occupied(occupied) => "its folder has \"{occupied.file}\", which this program didn't write"
         Changed(changed) => "\"{changed.file}\" changed while it was being copied. Build again"
+        Locked(locked) =>
+          "the folder \"{locked.folder}\" is read-only or closed. Unlock it, or move it"
         io.Error(e) => e.unquoted()
         error.Error(e) => e.operator_message()
       },

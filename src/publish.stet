@@ -4,6 +4,7 @@ import file_details
 import file_trees
 import io
 import system { EntryMetadata, UnpackStep }
+import unix { FileInfo, Metadata }
 import ./hidden
 
 // Lists the files that the program wrote, so that the next build knows that it may replace them.
@@ -14,6 +15,9 @@ pub data Occupied { file: Text }
 
 // A hidden thing was saved, added or removed after it had been found, so the copy is out of date.
 pub data Changed { file: Text }
+
+// A folder in the site denies its owner reading, writing or entering.
+pub data Locked { folder: Text }
 
 // The manifest is written anew, so a file with its name has to be the program's own, as a page
 // does.
@@ -92,7 +96,32 @@ fn to_carry_over_from(folder: Path) -> List<io.WalkEntry> {
     }
   }
 
-  if io.exists(folder) { to_carry_over(io.walk(folder, _ => true)) } else { [] }
+  if not io.exists(folder) { return [] }
+  entries = io.walk(folder, _ => true)
+  kept = to_carry_over(entries)
+  if first_locked(entries, kept) is some(name) { fail Locked { folder: name } }
+  kept
+}
+
+// The save lets the owner read, write and enter every folder, whatever mode it's given. And if it
+// can't empty one of the old site's, it leaves that beside the new one without a word.
+fn first_locked(entries: [io.WalkEntry], kept: [io.WalkEntry]) -> Text? {
+  for entry in kept {
+    if entry.stat.kind is :folder and metadata_of(entry).mode & 0o700 != 0o700 { return entry.name }
+  }
+
+  for entry in entries {
+    if entry.stat.kind is :folder
+        and FileInfo.check_access(entry.path, :write) is :failed(:denied) {
+      return entry.name
+    }
+  }
+
+  none
+}
+
+fn metadata_of(entry: io.WalkEntry) -> Metadata {
+  file_details.metadata(entry.path, follow: false) else fail io.error(entry.path, :missing)
 }
 
 // A folder's own time doesn't count, since litter changes it.
@@ -129,7 +158,7 @@ fn Copier.next_step(edit self, edit contents: List<u8>) -> UnpackStep? {
   @reader = none
   entry = try @entries.get(@started)
   @started += 1
-  found = file_details.metadata(entry.path, follow: false) else fail io.error(entry.path, :missing)
+  found = metadata_of(entry)
   metadata = EntryMetadata { mode: found.mode & 0o1777, modified: found.modified.seconds }
   match found.kind {
     :folder => :folder(entry.name, metadata)

@@ -232,6 +232,7 @@ fn complaint_about(names: [Text]) -> Text? {
     return match failure {
       Occupied(occupied) => occupied.file
       Changed(_) => "it changed"
+      Locked(locked) => locked.folder
       io.Error(e) => e.unquoted()
       error.Error(e) => e.operator_message()
     }
@@ -348,6 +349,9 @@ test "whatever a folder's mode, a build keeps it or stops, and leaves nothing be
 }
 
 test "a hidden folder that's made read-only during the copy stops the build" {
-  expect publish_while_copying(() => file_details.chmod("site/.git", 0o555)) fails _
+  expect publish_while_copying(() => file_details.chmod("site/.git", 0o555)) fails Locked {
+    folder: ".git",
+  }
+
   expect kind_mode_and_time(".git")?.1 == 0o555 and io.list_names(".") == ["site"]
 }
