@@ -95,6 +95,30 @@ test "a route never crosses a transfer that was used up before its tax's turn" {
     == ["General → Fire", "General → Trust → Records → Archive → Fire"]
 }
 
+// A county's one tax goes to a general fund, which passes each town what it spends on roads.
+fn files_with_towns(amounts: [Int]) -> Map<Text, Text> {
+  towns = List.filled_by(amounts.size, at => ("Town {at + 1}", amounts[at]))
+  files_from_rows(file => match file {
+    :services => "Roads,Transport"
+    :funds => "General\n" + towns.map(((name, _)) => name).join("\n")
+    :spending => towns.map(((name, amount)) => "{name},Roads,{amount}").join("\n")
+    :transfers => towns.map(((name, amount)) => "General,{name},{amount}").join("\n")
+    :revenues => ""
+    :areas => "Center"
+    :districts => "County,*"
+    :taxes => "County,General levy,8,General,,"
+    :homes => "House,100000"
+  })
+}
+
+test "a line's page lists the five largest routes, and counts the rest" {
+  files = files_with_towns([1000, 2000, 3000, 4000, 5000, 6000, 7000])
+  page = page_at(files, "receipts/center/house/line-roads.html")
+  expect routes_on(page) == [7, 6, 5, 4, 3].map(town => "General → Town {town} → Roads")
+  expect words_in(page).contains("Town 3 → Roads and 2 more $800.00")
+  expect files.size == 14
+}
+
 fn routes_on(page: Str) -> List<Text> {
   between(page, "<li>", "</li>").map(route => words_in(route))
 }
