@@ -119,6 +119,59 @@ test "a line's page lists the five largest routes, and counts the rest" {
   expect files.size == 14
 }
 
+// What a town spends on roads and on parks, and the part of its roads that a grant pays for.
+data Town { roads: Dollars, parks: Dollars, grant_percent: GrantPercent }
+type Dollars = Int where 1 <= it <= 1000
+type GrantPercent = Int where 0 <= it <= 99
+type TownCount = Int where 1 <= it <= 12
+
+// Each town gets $1 from the county. So what it spends of the county's tax on a service is the
+// service's share of what it has left to pay for, which needn't follow what it spends in all.
+test "each tax and service has the routes that carry the most, up to five, and a count of the rest" (
+  all_towns: [Town; 12],
+  count: TownCount,
+  threshold: Threshold,
+) {
+  towns = all_towns[..count]
+  rows = numbers(count).map(n => (n, towns[n]))
+  files = files_from_rows(
+    file => match file {
+      :services => "Roads,All\nParks,All"
+      :funds => "General\n" + rows.map(((n, _)) => "Town {n}").join("\n")
+      :spending => rows
+        .map(((n, town)) => "Town {n},Roads,{town.roads}\nTown {n},Parks,{town.parks}")
+        .join("\n")
+      :transfers => rows.map(((n, _)) => "General,Town {n},1").join("\n")
+      :revenues => rows.map(((n, town)) => "Grant,Town {n},{town.grant()},Roads").join("\n")
+      :areas => "Center"
+      :districts => "County,*"
+      :taxes => "County,One,8,General,,\nCounty,Other,9,General,,"
+      :homes => "House,1000000000"
+    },
+    threshold,
+  )
+
+  payments =
+    files.values().flat_map(page => between(page, "<tr>", "</tr>")).filter(row => row.contains("→"))
+  expect payments.size == 4
+  for row in payments {
+    shares = towns.map(town => town.share_of(is_roads: row.contains("Roads")))
+    listed = routes_on(row).map(route => route.words().list()[3].to_int() else panic("{route}"))
+    expect Set.of(listed).size == listed.size == min(count, 5)
+    expect listed.map(town => shares[town]) == shares.sorted().reversed().first_items(5)
+    expect between(words_in(row), " and ", " $").join("")
+      == if count > 5 { "{count - 5} more" } else { "" }
+  }
+}
+
+fn Town.grant(self) -> Usd { Usd(0.01) * (@roads * @grant_percent) }
+
+// The scale keeps any two different fractions apart.
+fn Town.share_of(self, is_roads: Bool) -> Int {
+  (roads, parks) = (@roads * 100 - @grant().units, @parks * 100)
+  (if is_roads { roads } else { parks }) * 1_000_000_000_000 / (roads + parks)
+}
+
 fn routes_on(page: Str) -> List<Text> {
   between(page, "<li>", "</li>").map(route => words_in(route))
 }
@@ -258,10 +311,12 @@ table town_with_two_fire_services(file: Sheet) -> Str {
 }
 
 // Takes each file without its headings. A tax's row ends with what it raises.
-fn files_from_rows(rows_of: fn(Sheet) -> Text) -> Map<Text, Text> {
-  files_of(loading.load(file => {
+fn files_from_rows(rows_of: fn(Sheet) -> Text, threshold: Threshold = 1) -> Map<Text, Text> {
+  region = loading.load(file => {
     "{file.header()}{if file is :taxes { ",raises" } else { "" }}\n{rows_of(file)}"
-  }))
+  })
+
+  files_of(region, threshold)
 }
 
 test "a line's page says that a budget spans areas, and gives other areas' taxes one last row" {
