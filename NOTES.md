@@ -68,6 +68,8 @@
   doesn't cover the area. It's shown as the tax of the district that charged it.
 - A line's page gives a service's budget for all funds, and says so. In its table of tied money, the
   taxes that the area isn't charged share the last row. Revenues keep their own, whatever their fund.
+- A line's page lists at most five routes for each tax and service: those to the funds that spend the
+  most of that tax on it, largest first. A count of the rest follows, such as "and 126 more".
 - If an earmark's name is both a group and a service in that group, it means just the service. If
   the service is in another group, the earmark is refused.
 - A fund is refused if its incoming transfers, revenues and `raises` exceed what it pays out, since

@@ -13,17 +13,17 @@ import ./receipt_page { Sample }
 
 // How each tax reaches each service, and what else pays for it. That's the same for every home, so
 // it's written just once.
-pub type Trails { by_payment: Map<(TaxId, ServiceId), List<Html>>, budgets: List<ServiceBudget> }
+pub type Trails { by_payment: Map<(TaxId, ServiceId), Html>, budgets: List<ServiceBudget> }
 
 // A service's budget, and a row for each of its tied sources, largest first.
 data ServiceBudget { summary: Html, tied: Usd, rows: List<TiedRow> }
 data TiedRow { source: Source, amount: Usd, html: Html }
 
 pub fn Trails.new(site: Site) -> Trails {
-  var by_payment = Map<(TaxId, ServiceId), List<Html>>()
+  var by_payment = Map<(TaxId, ServiceId), Html>()
   for id: TaxId, traced in site.region.taxes {
-    for outlet in traced.outlets.sorted_by(outlet => -outlet.share) {
-      by_payment.get_or_insert((id, outlet.service), []).push(trail(site, traced.routes, outlet))
+    for service, outlets in traced.outlets.group_by(outlet => outlet.service) {
+      by_payment[(id, service)] = route_list(site, traced.routes, outlets)
     }
   }
 
@@ -81,6 +81,16 @@ fn source_label(site: Site, source: Source) -> Html {
   }
 }
 
+const max_routes = 5
+
+// Takes one tax's outlets for one service, which has one in each fund that spends on it.
+fn route_list(site: Site, routes: Routes, outlets: [Outlet]) -> Html {
+  largest_first = outlets.sorted_by(outlet => -outlet.share)
+  listed = largest_first.first_items(max_routes).map(outlet => trail(site, routes, outlet))
+  rest = outlets.size - listed.size
+  "<ul class='routes'>{listed}</ul>{aside(if rest > 0 { "and {rest} more" } else { "" })}"
+}
+
 fn trail(site: Site, routes: Routes, outlet: Outlet) -> Html {
   stops: List<Html> = routes.to(outlet.fund).map(fund => "{site.fund_link(:receipt, fund)} → ")
   "<li>{stops}{site.region.budget.services[outlet.service].name}</li>"
@@ -97,8 +107,8 @@ pub fn render(site: Site, trails: Trails, sample: Sample, line: Line) -> Html {
     of the {dollars(total)} bill for {back}.</p>
     {paragraph(reason_for_folding(site, line))}
     {sections}
-    <p><small>The arrows show the most direct route to each fund that does the spending. The amounts
-    include money that gets there by any other route.</small></p>
+    <p><small>The arrows show the most direct route to each fund that does the spending, or to the
+    {max_routes} that spend the most of a tax. The amounts include money that takes any other route.</small></p>
     """)
 }
 
@@ -138,5 +148,5 @@ fn payment_row(site: Site, trails: Trails, sample: Sample, payment: Payment) -> 
   }
 
   link = site.tax_link(:receipt, payment.tax)
-  layout.amount_row("{link}{aside(share)}<ul class='routes'>{routes}</ul>", payment.amount)
+  layout.amount_row("{link}{aside(share)}{routes}", payment.amount)
 }
