@@ -1,9 +1,7 @@
 # Notes
 
 ## Open questions
-- **Should a build keep hidden things other than the three kinds of litter?** The ticket says only
-  that they don't stop it. But `.git` and `.htaccess` are hidden too, and rule 6 forbids destroying
-  them, so they're copied into the new site. One that can't be copied still stops the build.
+None.
 
 ## Rules that must always hold
 1. My receipt's lines add up to my tax bill, to the cent, however small items were folded.
@@ -12,7 +10,7 @@
 4. My receipt has every district that covers my area, and no other.
 5. A mistake in the figures is reported, and never published as a receipt.
 6. Building the site never leaves half a site, or destroys a file that the program didn't write.
-   Litter, and the first two limits below, are the exceptions.
+   Litter, and the first two limits of the site's folder below, are the exceptions.
 7. Nothing is paid for twice: tied money never exceeds a service's spending, and my general tax pays
    nothing toward a service that's wholly covered.
 8. Tied money goes only to its stated purposes, and is counted exactly once.
@@ -26,18 +24,43 @@
 13. Adding or reordering areas or homes never makes a saved link show another's receipt.
 
 ## Limits
+Of the data:
+- Damage that still leaves valid CSV is published. A file that's cut short can turn 560000 into 560.
+  Under `home,value,notes`, the row `A,285,000` is a $285 home. Two stray quotes in `notes` swallow
+  the rows between them.
+- Two kinds of file are refused with no advice: one whose lines end in CR alone, and one with an
+  empty row above its headings, which is said to be missing a column.
+- A data file can't be a link to outside the data folder. The message says to edit package.stet, but
+  copying the file in is enough.
+- Funds that all pay each other are slow to follow, and each tax and tied source is followed on its
+  own. With 400 such funds and a grant in each, that takes under a second, and with 1,200 it takes 20.
+  A county that pays 800 towns, and is paid by each, takes 33 s to check, or 206 s with 2,400 grants.
+
+Of the pages:
 - A build doesn't remember earlier addresses. If "Zone A+" is removed or renamed, and "Zone A-" is
   then the only name like it, that gets the plain `zone-a`, which may once have been the other's.
+- A service with under a cent left may show $0.00 left, and still get a share of a general tax.
+- A source's amounts are rounded on each service's page, so together they can be a cent or so off
+  what was entered. Each service's total is right.
+
+Of the site's folder:
 - The program changes nothing but the site's folder. That's checked before the pages are written,
   and again after. A file that's saved there between that last check and the swap is lost, with no
-  message. That gap is about a sixth of a large build's time, and more on a slow disk.
+  message. That gap is about a sixth of a large build's time, and more on a slow disk. What's written
+  later to a hidden file that was already open is lost too, as with `build data site > site/.log`.
 - Any plain file with the name of one of the last build's files is replaced with no message, even a
   volunteer's own style.css or index.html. So is an empty folder that isn't hidden.
 - Hidden things are copied at each build, so a large `.git` slows it. A copy has the same bytes,
   permissions and time, to the second. It doesn't keep its owner, group, set-ID bits, hard links or
-  extended attributes.
-- Each tied source is followed on its own, through every fund that it can reach. With 400 funds that
-  all pay each other and a grant in each, that takes under a second. With 1,200 it takes 20.
+  extended attributes, so a web server that read `.htpasswd` through its group no longer can.
+- The permissions of the site's own folder, and of those that hold pages, can change. With umask 022,
+  a site of mode 775 or a receipts/ of mode 700 comes back as 755.
+- A socket, such as git's `.git/fsmonitor--daemon.ipc`, stops every build. The message says only that
+  the program didn't write it.
+- The list of the last build's files is `.tax-receipts-files`. A site that has lost it, as after
+  `cp -r site/* copy/`, can't be rebuilt until its pages are removed.
+- A build is refused with "access is denied" if the terminal is inside the site, if the folder above
+  the site isn't writable, or if the site belongs to another user. The message names only the site.
 
 ## Other rules
 - Each tax is rounded to the nearest cent, with half a cent rounded up. Its cents are then divided

@@ -140,7 +140,8 @@ those are printed or put on a page. These are only tested:
 - Which items are small enough to be folded.
 - What the pages say, and their links. Generated counties are followed from their files to the front
   page, the receipts, each charge's working, and the pages of lines, taxes and funds. That
-  includes dividing a service's tied money among its funds and its sources.
+  includes dividing a service's tied money among its funds and its sources, which taxes an area's
+  pages name, and which routes they list.
 - Each page's address, and that adding or reordering names never gives it to another.
 - That a build finds everything in the site's folder, including links and hidden folders, that it
   writes and reads its list of files correctly, and that it looks again once the pages are written.
@@ -149,4 +150,4 @@ those are printed or put on a page. These are only tested:
 - That a build leaves the old site or the new one after a crash, a power cut or a failing disk.
 
 It isn't proved that the program never crashes. Overflow and indexes are checked as it runs, and a
-failed check stops it with exit code 101. REVIEWS.md lists the known bugs.
+failed check stops it with exit code 101. NOTES.md lists the known limits.

@@ -1,4 +1,7 @@
 # Reviews
+Each review describes the commit that it names. Both bugs have since been fixed, as have the findings
+about `Revenues.csv`, long lists of routes, other areas' districts and shared links. NOTES.md has the
+rest among its limits.
 
 ## 2027-01-09, at ee5d243
 Two bugs were found. Neither changes a bill's total or loses a file.
