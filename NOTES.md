@@ -59,8 +59,8 @@ Of the site's folder:
   the program didn't write it.
 - The list of the last build's files is `.tax-receipts-files`. A site that has lost it, as after
   `cp -r site/* copy/`, can't be rebuilt until its pages are removed.
-- A build is refused with "access is denied" if the terminal is inside the site, if the folder above
-  the site isn't writable, or if the site belongs to another user. The message names only the site.
+- A build is refused with "access is denied" if the terminal is inside the site, despite rule 10. So
+  it is if the folder above the site isn't writable, or if the site belongs to another user.
 
 ## Other rules
 - Each tax is rounded to the nearest cent, with half a cent rounded up. Its cents are then divided
@@ -132,5 +132,5 @@ Of the site's folder:
 - A hidden thing that can't be kept stops the build with exit code 3, and is named: a pipe, a socket
   or a device, one that can't be read, one that changes while it's being copied, one whose place the
   new site needs, or what a killed build left inside this site (`.partial-tree-of-…`).
-- So does a folder to be kept that its owner may not read, write or enter, and any other folder in
-  the site that the builder may not write to, since the old site couldn't then be removed.
+- A build also stops with 3 at a folder to be kept that its owner may not read, write or enter, and at
+  any other that the builder may not write to, since the old site couldn't then be removed.
