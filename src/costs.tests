@@ -1,22 +1,21 @@
-import ./fixtures { small_county }
-import ./loading
+import ./data_files { DataFiles, small_county }
 
-// Returns what's tied of each service, or the mistakes. One fund spends these amounts on A, B, C
-// and so on, and has these revenues, each given as "amount,earmark". It has room for them all.
-fn tied_column(spending: [Usd], revenues: [Text]) -> Text {
-  names = List.filled_by(spending.size, n => "{Char(u8('A' + n))}")
-  region = loading.load(file => match file {
-    :services => small_county(file) + names.map(name => "{name},All\n").join("")
-    :spending => small_county(file)
-      + List.filled_by(names.size, n => "General,{names[n]},{spending[n]}\n").join("")
-    :revenues => small_county(file)
-      + List.filled_by(revenues.size, n => "R{n},General,{revenues[n]}\n").join("")
-    else => small_county(file)
-  }) catch e {
-    return e.problems.map(p => p.describe()).join("\n")
+// The small county, whose General fund also spends these amounts on A, B, C and so on, and has
+// these revenues, each given as "amount,earmark". It has room for them all.
+fn lettered_county(spending: [Usd], revenues: [Text]) -> DataFiles {
+  var files = small_county()
+  for n, amount in spending {
+    name = Char(u8('A' + n))
+    files = files.plus_rows(:services, "{name},All").plus_rows(:spending, "General,{name},{amount}")
   }
 
-  region.costs[3..].map(cost => "{cost.tied}").join(" ")
+  for n, revenue in revenues { files = files.plus_rows(:revenues, "R{n},General,{revenue}") }
+  files
+}
+
+// Returns what's tied of A, B, C and so on.
+fn tied_column(spending: [Usd], revenues: [Text]) -> Text {
+  lettered_county(spending, revenues).load().costs[3..].map(cost => "{cost.tied}").join(" ")
 }
 
 test "a cent that's left over goes to the largest remainder, or else to the earlier service" {
@@ -45,6 +44,6 @@ test "overdrafts of under half a cent are let pass if the column can still add u
 }
 
 test "overdrafts that make a whole cent aren't paid for twice, dropped, or put on another service" {
-  expect tied_column([1, 1, 1, 5], ["2,D", "3.01,A; B; C", "1,D"])
+  expect lettered_county([1, 1, 1, 5], ["2,D", "3.01,A; B; C", "1,D"]).problems()
     == "revenues.csv:3: this would overdraw its purposes, by fractions of a cent that add up"
 }

@@ -1,6 +1,7 @@
 // Generated counties, as the files that volunteers would write. Each is valid, and says for itself
 // what its files mean, so that tests can follow it from the files to the pages.
 import random { Rng }
+import ./data_files { DataFiles }
 import ./fixtures { fund_count, service_count }
 import ./money { Amount, Mills, Rate, Usd }
 import ./sheet { Sheet }
@@ -103,6 +104,8 @@ pub fn Levy.purposes(self) -> List<Text> {
     :group(n) => "group {n}"
   })
 }
+
+pub fn County.files(self) -> DataFiles { DataFiles(file => @text_of(file)) }
 
 pub fn County.text_of(self, file: Sheet) -> Text {
   var rows = List<Text>()

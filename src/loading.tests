@@ -3,59 +3,57 @@ import tasks
 import unicode
 import ./bill
 import ./counties { district_of, group_of, numbers }
-import ./fixtures { small_county }
+import ./data_files { DataFiles, small_county }
+import ./fixtures
 
-// Loads the small county with rows added to some of its files.
-fn load_with(additions: [(Sheet, Text)]) -> Region {
-  load(
-    file => small_county(file)
-      + additions.filter(added => added.0 == file).map(added => added.1).join("")
-  )
-}
+fn problems_with(file: Sheet, rows: Str) -> Text { small_county().plus_rows(file, rows).problems() }
 
-fn problems_with(file: Sheet, rows: Str) -> Text {
-  _ = load_with([(file, rows)]) catch e { return e.problems.map(p => p.describe()).join("\n") }
-  "no problem"
-}
-
-fn earmarked_services(additions: [(Sheet, Text)]) -> List<Int> {
-  region = load_with(additions)
+// Returns the services that the last tax pays for.
+fn earmarked_services(files: DataFiles) -> List<Int> {
+  region = files.load()
   region.taxes[region.taxes.size - 1].shares.map(share => Int(share.service))
 }
 
 test "a district covers every area, or those that it names" {
-  region = load_with([(:districts, "Port,farms; Farms\n"), (:taxes, "Port,Levy,0,General,\n")])
+  region = small_county()
+    .plus_rows(:districts, "Port,farms; Farms\n")
+    .plus_rows(:taxes, "Port,Levy,0,General,\n")
+    .load()
   expect region.districts.map(district => district.areas.map(area => Int(area)))
     == [[0, 1], [0], [1]]
 }
 
 test "an earmark names services or groups" {
-  expect earmarked_services([]) == [0, 1]
-  expect earmarked_services([(:taxes, "City,New,1,General,fire; CULTURE\n")]) == [1, 2]
+  expect earmarked_services(small_county()) == [0, 1]
+  expect earmarked_services(small_county().plus_rows(:taxes, "City,New,1,General,fire; CULTURE\n"))
+    == [1, 2]
 }
 
 test "an earmark that names both a group and a service in it means the service" {
-  expect earmarked_services([(:services, "Safety,safety\n"), (:spending, "General,Safety,1\n")])
-    == [3]
+  expect earmarked_services(
+    small_county()
+      .plus_rows(:services, "Safety,safety\n")
+      .plus_rows(:spending, "General,Safety,1\n")
+  ) == [3]
 }
 
 test "an earmark for a group isn't taken over by a service of that name in another group" {
-  expect load_with([
-    (:services, "Safety,Culture\n"),
-    (:spending, "General,Safety,1\n"),
-  ]) fails Invalid { problems: [Problem { sheet: :taxes, line: 3, .. }] }
+  expect small_county()
+    .plus_rows(:services, "Safety,Culture\n")
+    .plus_rows(:spending, "General,Safety,1\n")
+    .load() fails Invalid { problems: [Problem { sheet: :taxes, line: 3, .. }] }
 }
 
 test "a list is read to its end, however long it is" {
   names = List.filled_by(300, n => "N{n}")
   all_but_first = names[1..].join(";")
-  region = load_with([
-    (:services, names.map(name => "{name},Other\n").join("")),
-    (:spending, names.map(name => "General,{name},1\n").join("")),
-    (:areas, names.join("\n")),
-    (:districts, "Port,{all_but_first}\n"),
-    (:taxes, "Port,Levy,1,General,{all_but_first}\n"),
-  ])
+  region = small_county()
+    .plus_rows(:services, names.map(name => "{name},Other\n").join(""))
+    .plus_rows(:spending, names.map(name => "General,{name},1\n").join(""))
+    .plus_rows(:areas, names.join("\n"))
+    .plus_rows(:districts, "Port,{all_but_first}\n")
+    .plus_rows(:taxes, "Port,Levy,1,General,{all_but_first}\n")
+    .load()
   expect region.districts[0].areas.size == 302
   expect region.districts[2].areas.map(area => region.areas[area].name) == names[1..]
   expect region.taxes[2].shares.map(share => region.budget.services[share.service].name)
@@ -64,7 +62,7 @@ test "a list is read to its end, however long it is" {
 
 test "districts, taxes and homes are loaded as they were entered" (seed: u32) {
   county = counties.generate(seed)
-  region = load(file => county.text_of(file))
+  region = county.files().load()
   expect region.districts.size == county.covers.size and region.taxes.size == county.taxes.size
   expect region.homes.map(home => home.value) == county.homes
   for n, district in region.districts {
@@ -83,7 +81,7 @@ test "districts, taxes and homes are loaded as they were entered" (seed: u32) {
 
 test "a budget is loaded as it was entered, with each transfer once" (seed: u32) {
   county = counties.generate(seed)
-  budget = load(file => county.text_of(file)).budget
+  budget = county.files().load().budget
   expect budget.services.map(service => service.group)
     == numbers(fixtures.service_count).map(n => "Group {group_of(n)}")
   expect budget.funds.size == county.spending.size
@@ -121,10 +119,10 @@ fn as_pasted(text: Str, edit rng: Rng) -> Text {
 test "files that look the same give the same bills, whatever spaces and marks are in them" (
   seed: u32,
 ) {
-  county = counties.generate(seed)
+  files = counties.generate(seed).files()
   var rng = random.new(seed)
-  typed = load(file => county.text_of(file))
-  pasted = load(file => as_pasted(county.text_of(file), edit rng))
+  typed = files.load()
+  pasted = load(file => as_pasted(files.text_of(file), edit rng))
   for area: AreaId, _ in typed.areas {
     for home in typed.homes {
       expect bill.bill_for(pasted, area, home.value) == bill.bill_for(typed, area, home.value)
@@ -161,15 +159,16 @@ const rows_with_a_hole: List<(Sheet, Text)> = [
 
 test "a name or a number that's missing or wrong is reported at its line" {
   (file, row) = each(rows_with_a_hole)
-  line = small_county(file).lines().size + 1
-  expect load_with([(file, row.replace("?", each("", "Nobody", "-1", "1O")))]) fails Invalid(e)
+  line = small_county().text_of(file).lines().size + 1
+  files = small_county().plus_rows(file, row.replace("?", each("", "Nobody", "-1", "1O")))
+  expect files.load() fails Invalid(e)
     and e.problems.map(problem => (problem.sheet, problem.line)) == [(file, some(line))]
 }
 
 test "an optional cell that's wrong isn't taken to be blank" {
   cells = each("4%,,85,", "1,lots,,", "1,,-5,", "1,,,2M")
   taxes = "district,tax,fund,earmark,mills,exemption,flat,raises\nCity,Levy,General,,{cells}\n"
-  expect load(file => if file == :taxes { taxes } else { small_county(file) }) fails Invalid {
+  expect small_county().with_text(:taxes, taxes).load() fails Invalid {
     problems: [Problem { sheet: :taxes, line: 2, .. }],
   }
 }
@@ -194,11 +193,12 @@ test "a tax that's pasted in again, with a space or a mark that can't be seen, i
 }
 
 test "a no-break space in a service's group doesn't leave it out of that group's earmark" {
-  expect earmarked_services([
-    (:services, "Pool,Open air\nTrails,Open\u{a0}air\n"),
-    (:spending, "General,Pool,1\nGeneral,Trails,1\n"),
-    (:taxes, "City,New,1,General,Open air\n"),
-  ]) == [3, 4]
+  expect earmarked_services(
+    small_county()
+      .plus_rows(:services, "Pool,Open air\nTrails,Open\u{a0}air\n")
+      .plus_rows(:spending, "General,Pool,1\nGeneral,Trails,1\n")
+      .plus_rows(:taxes, "City,New,1,General,Open air\n")
+  ) == [3, 4]
 }
 
 test "money that can't be followed is refused" {
@@ -206,31 +206,17 @@ test "money that can't be followed is refused" {
     == "transfers.csv:3: a fund can't pass money to itself"
   expect problems_with(:transfers, "Library,General,100.01\n")
     .starts_with(`transfers.csv: "General" is passed $0.01 more than it pays out.`)
-  expect load_with([(:funds, "Idle\n"), (:taxes, "City,New,1,Idle,\n")]) fails Invalid {
-    problems: [Problem { sheet: :taxes, line: 4, .. }],
-  }
-}
-
-// Loads the small county with these rows of revenues.csv, and what its two taxes raise.
-fn load_income(revenues: Str, levy: Str = "", guard: Str = "") -> Region {
-  load(file => match file {
-    :revenues => small_county(file) + revenues
-    :taxes => "district,tax,mills,fund,earmark,raises\n"
-      + "County,Levy,5,General,,{levy}\nCity,Guard,2,General,Safety,{guard}\n"
-    else => small_county(file)
-  })
-}
-
-fn income_problems(revenues: Str, levy: Str = "", guard: Str = "") -> Text {
-  _ = load_income(revenues, levy, guard) catch e {
-    return e.problems.map(p => p.describe()).join("\n")
-  }
-
-  "no problem"
+  expect small_county()
+    .plus_rows(:funds, "Idle\n")
+    .plus_rows(:taxes, "City,New,1,Idle,\n")
+    .load() fails Invalid { problems: [Problem { sheet: :taxes, line: 4, .. }] }
 }
 
 test "revenues, and what taxes raise, are loaded as they were entered" {
-  region = load_income("Fines,library,$1.50,culture\nFines,General,2,\n", guard: "0")
+  region = small_county()
+    .plus_rows(:revenues, "Fines,library,$1.50,culture\nFines,General,2,\n")
+    .plus_column(:taxes, "raises", ["", "0"])
+    .load()
   expect region.revenues.map(revenue => (revenue.name, Int(revenue.fund), Usd(revenue.amount)))
     == [("Fines", 1, 1.50), ("Fines", 0, 2)]
   expect region.revenues[0].earmark is some(earmark) and earmark.services.map(id => Int(id)) == [2]
@@ -239,22 +225,28 @@ test "revenues, and what taxes raise, are loaded as they were entered" {
 }
 
 test "a revenue needs a source, and can't be entered twice for one fund" {
-  expect income_problems(",General,1,\n") == `revenues.csv:2: "source" is blank`
-  expect income_problems("Fines,General,1,\nFINES,general,2,Fire\n")
+  expect problems_with(:revenues, ",General,1,\n") == `revenues.csv:2: "source" is blank`
+  expect problems_with(:revenues, "Fines,General,1,\nFINES,general,2,Fire\n")
     == `revenues.csv:3: an earlier row also has source "FINES" and fund "general"`
 }
 
 test "a fund can't get more than it pays out, from transfers, revenues and taxes together" {
-  expect income_problems("Rents,Library,30,\nRents,General,50,\n", "40", "10") == "no problem"
-  expect income_problems("Rents,Library,30.01,\n")
+  at_the_limit = small_county()
+    .plus_rows(:revenues, "Rents,Library,30,\nRents,General,50,\n")
+    .plus_column(:taxes, "raises", ["40", "10"])
+  expect at_the_limit.problems() == "no problem"
+  expect problems_with(:revenues, "Rents,Library,30.01,\n")
     .starts_with(`revenues.csv: "Library" gets $0.01 more from transfers, revenues and taxes than`)
-  expect income_problems("Rents,General,50,\n", "40", "10.01")
-    .starts_with(`taxes.csv: "General" gets $0.01 more`)
+
+  over_the_limit = small_county()
+    .plus_rows(:revenues, "Rents,General,50,\n")
+    .plus_column(:taxes, "raises", ["40", "10.01"])
+  expect over_the_limit.problems().starts_with(`taxes.csv: "General" gets $0.01 more`)
 }
 
 test "revenues too large to add up are refused by their fund's name" {
   revenues = List.filled_by(1001, n => "R{n},General,1000000000000,\n").join("")
-  expect income_problems(revenues).starts_with(`revenues.csv: "General" gets far more`)
+  expect problems_with(:revenues, revenues).starts_with(`revenues.csv: "General" gets far more`)
 }
 
 test "an earmark that can't be kept is refused" {
@@ -268,27 +260,19 @@ test "what would leave a tax off a receipt is refused" {
   expect problems_with(:districts, "Port,Twon\n") == `districts.csv:4: "Twon" isn't in areas.csv`
   expect problems_with(:districts, "Port,Town\n") == `taxes.csv: "Port" has no tax`
   expect problems_with(:taxes, "City,New,,General,\n").contains("a tax needs a rate")
-  expect load(file => if file == :districts {
-    "district,covers\nCity,Town\n"
-  } else {
-    small_county(file)
-  }) fails Invalid { problems: [Problem { message: `no district covers "Farms"`, .. }] }
+  expect small_county().with_rows(:districts, "City,Town\n").load() fails Invalid {
+    problems: [Problem { message: `no district covers "Farms"`, .. }],
+  }
 }
 
 test "every area with no district, and every district with no tax, is reported" {
-  expect load(file => match file {
-    :areas => "area\nA\nB\nC\nD\nE\n"
-    :districts => "district,covers\nCity,B;D\n"
-    else => small_county(file)
-  }) fails Invalid(areas)
+  uncovered = small_county().with_rows(:areas, "A\nB\nC\nD\nE").with_rows(:districts, "City,B;D")
+  expect uncovered.load() fails Invalid(areas)
     and areas.problems.map(p => p.message)
       == ["A", "C", "E"].map(name => "no district covers \"{name}\"")
 
-  expect load(file => if file == :districts {
-    "district,covers\nPort,*\nCounty,*\nCity,*\nPark,*\n"
-  } else {
-    small_county(file)
-  }) fails Invalid(districts)
+  untaxed = small_county().with_rows(:districts, "Port,*\nCounty,*\nCity,*\nPark,*")
+  expect untaxed.load() fails Invalid(districts)
     and districts.problems.map(p => p.message) == [`"Port" has no tax`, `"Park" has no tax`]
 }
 
@@ -305,18 +289,16 @@ test "a name that a list would take for something else is refused" {
 test "any other name may have a semicolon, and a list that has it is refused" {
   expect problems_with(:areas, "Town; east\n") == "no problem"
   expect problems_with(:services, "Fire; rescue,Safety\n") == "no problem"
-  expect load_with([(:areas, "Town; east\n"), (:districts, "Port,Town; east\n")]) fails Invalid {
-    problems: [Problem { message: `"east" isn't in areas.csv`, .. }],
-  }
+  expect small_county()
+    .plus_rows(:areas, "Town; east\n")
+    .plus_rows(:districts, "Port,Town; east\n")
+    .load() fails Invalid { problems: [Problem { message: `"east" isn't in areas.csv`, .. }] }
 }
 
 test "only transfers.csv and revenues.csv may have no rows" {
   empty = each(Sheet.all)
-  _ = load(file => if file == empty {
-    small_county(file).lines()[0]
-  } else {
-    small_county(file)
-  }) catch e {
+  headings = Text(small_county().text_of(empty).lines()[0])
+  _ = small_county().with_text(empty, headings).load() catch e {
     expect e.problems == [empty.problem("it has no rows")] and empty is not :transfers | :revenues
     return
   }
@@ -325,23 +307,24 @@ test "only transfers.csv and revenues.csv may have no rows" {
 }
 
 test "totals too large to work with are refused" {
-  funds = List.filled_by(1001, n => "F{n}\n").join("")
+  many_funds = small_county().plus_rows(:funds, List.filled_by(1001, n => "F{n}\n").join(""))
   spending = List.filled_by(1001, n => "F{n},Fire,1000000000000\n").join("")
   transfers = List.filled_by(1001, n => "F{n},Library,1000000000000\n").join("")
-  expect load_with([(:funds, funds), (:spending, spending)]) fails Invalid {
+  expect many_funds.plus_rows(:spending, spending).load() fails Invalid {
     problems: [Problem { sheet: :spending, line: none, .. }],
   }
 
-  expect load_with([(:funds, funds), (:transfers, transfers)]) fails Invalid {
+  expect many_funds.plus_rows(:transfers, transfers).load() fails Invalid {
     problems: [
       Problem { message: "the amounts add up to more than $1,000,000,000,000,000.00", .. },
     ],
   }
 
   taxes = List.filled_by(1001, n => "City,T{n},1000,General,\n").join("")
-  expect load_with([(:taxes, taxes), (:homes, "Palace,1000000000000\n")]) fails Invalid {
-    problems: [Problem { sheet: :homes, line: none, .. }],
-  }
+  expect small_county()
+    .plus_rows(:taxes, taxes)
+    .plus_rows(:homes, "Palace,1000000000000\n")
+    .load() fails Invalid { problems: [Problem { sheet: :homes, line: none, .. }] }
 }
 
 test "a damaged file is loaded or refused, with no crash or hang" (
@@ -349,17 +332,11 @@ test "a damaged file is loaded or refused, with no crash or hang" (
   position: u8,
   new_byte: Ascii?,
 ) {
-  var bytes = copy small_county(damaged).bytes
+  var bytes = copy small_county().text_of(damaged).bytes
   at = Int(position) % bytes.size
   if new_byte is some(byte) { bytes[at] = byte } else { bytes.truncate(at) }
   text = bytes.into_text() else panic("it's ASCII")
   _ = tasks.isolated(limits: tasks.Limits { cpu: :total(1s) }, () => {
-    load(file => if file == damaged {
-      text
-    } else {
-      small_county(file)
-    }).taxes.size catch Invalid(_) {
-      0
-    }
+    small_county().with_text(damaged, text).load().taxes.size catch Invalid(_) { 0 }
   })
 }
