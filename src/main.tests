@@ -5,25 +5,86 @@ import server/scenarios {
   run_command, write_file,
 }
 import system { FakeDisk }
-import ./fixtures { small_county }
+import ./data_files { DataFiles, small_county, town }
+import ./fixtures
 
-// Runs a test's commands on a machine that has the small county in the folder "data".
-fn with_tool(scene: fn()) {
+// Runs a test's commands on a machine that has these files in the folder "data". It leaves out
+// revenues.csv if that has no rows.
+fn with_data(files: DataFiles, scene: fn()) {
   scenarios.run(main, autostart: false, () => {
-    for file in Sheet.all { write_file("data/{file.file()}", small_county(file)) }
+    for file in Sheet.all {
+      if file is :revenues and files.text_of(file).lines().size == 1 { continue }
+      write_file("data/{file.file()}", files.text_of(file))
+    }
+
     scene()
   })
 }
 
+// Here revenues.csv is there, with only its headings.
+fn with_small_county(scene: fn()) {
+  with_data(small_county(), () => {
+    write_file("data/revenues.csv", small_county().text_of(:revenues))
+    scene()
+  })
+}
+
+fn with_small_town(scene: fn()) {
+  files = town()
+    .with_rows(:services, "Police,Safety\nLibraries,Culture")
+    .with_rows(:spending, "General,Police,8000\nGeneral,Libraries,2000")
+    .with_rows(:taxes, "Town,General levy,8,General,,")
+  with_data(files, scene)
+}
+
+// A town whose General fund passes $400 to a Leisure fund, which also has $200 of pool fees.
+fn leisure_town() -> DataFiles {
+  town()
+    .with_rows(:services, "Police,Safety\nLibraries,Culture\nParks,Culture\nPool,Culture")
+    .with_rows(:funds, "General\nLeisure")
+    .with_rows(:spending, """
+      General,Police,600
+      Leisure,Libraries,500
+      Leisure,Parks,300
+      Leisure,Pool,200
+      """)
+    .with_rows(:transfers, "General,Leisure,400")
+    .with_rows(:revenues, "Pool fees,Leisure,200,Pool")
+    .with_rows(:taxes, "Town,General levy,5,General,,")
+}
+
+fn expect_costs(lines: Str) {
+  expect run_command("costs data") == CommandResult { stdout: "{lines}\n" }
+}
+
+// Every command refuses the data in the same words, and prints nothing else.
+fn expect_refusal(beginning: Str) {
+  refusal = run_command("check data")
+  expect refusal.exit_code == 1 and refusal.stdout == "" and refusal.stderr.starts_with(beginning)
+  expect run_command("costs data") == refusal and run_command("build data site") == refusal
+}
+
+fn expect_built(counts: Str) {
+  expect run_command("build data site") == CommandResult { stdout: "Wrote {counts}.\n" }
+}
+
+fn expect_stopped_by(file: Str, folder: Str = "site") {
+  expect run_command("build data {folder}") == CommandResult {
+    exit_code: 3,
+    stderr: "tax-receipts: can't save the site: "
+      + "its folder has \"{file}\", which this program didn't write\n",
+  }
+}
+
 test "check prints each sample bill" with scenarios {
-  with_tool(() => {
+  with_small_county(() => {
     expect run_command("check data")
       == CommandResult { stdout: "Town, House: $1,400.00\nFarms, House: $1,000.00\n" }
   })
 }
 
 test "mistakes in the data exit with 1" with scenarios {
-  with_tool(() => {
+  with_small_county(() => {
     write_file("data/homes.csv", "home,value\nHut,\n,5\n")
     expect run_command("check data") == CommandResult {
       exit_code: 1,
@@ -39,7 +100,7 @@ test "mistakes in the data exit with 1" with scenarios {
 }
 
 test "check prints a bill for each home in each area" with scenarios {
-  with_tool(() => {
+  with_small_county(() => {
     write_file("data/homes.csv", "home,value\nHouse,200000\nHut,1000\n")
     expect run_command("check data").stdout.lines() == [
       "Town, House: $1,400.00",
@@ -51,7 +112,7 @@ test "check prints a bill for each home in each area" with scenarios {
 }
 
 test "a missing file or a wrong command exits with 2" with scenarios {
-  with_tool(() => {
+  with_small_county(() => {
     remove_file("data/transfers.csv")
     expect run_command("check data") == CommandResult {
       exit_code: 2,
@@ -66,7 +127,7 @@ test "a missing file or a wrong command exits with 2" with scenarios {
 }
 
 test "revenues.csv may be left out, but one that can't be read isn't passed over" with scenarios {
-  with_tool(() => {
+  with_small_county(() => {
     bills = run_command("check data")
     remove_file("data/revenues.csv")
     expect run_command("check data") == bills
@@ -79,7 +140,7 @@ test "revenues.csv may be left out, but one that can't be read isn't passed over
 fn town_receipt() -> Text { read_file("site/receipts/town/house/index.html") else "" }
 
 test "build writes the site, with the title and the folding that are asked for" with scenarios {
-  with_tool(() => {
+  with_small_county(() => {
     expect run_command("build data site").stdout.starts_with("Wrote 2 receipts, in ")
     expect town_receipt().contains("Local Tax Receipts")
     expect not town_receipt().contains("Everything else")
@@ -91,7 +152,7 @@ test "build writes the site, with the title and the folding that are asked for" 
 }
 
 test "build saves each page just as it was made, with or without hidden files" with scenarios {
-  with_tool(() => {
+  with_small_county(() => {
     if each(false, true) {
       for name in [".htaccess", "funds/.notes", "receipts/Thumbs.db"] {
         write_file("site/{name}", "x")
@@ -99,14 +160,14 @@ test "build saves each page just as it was made, with or without hidden files" w
     }
 
     expect run_command("build data site --title Alder --fold-below 25").exit_code == 0
-    fixtures.generate(loading.load(file => small_county(file)), "Alder", 25, (path, contents) => {
+    fixtures.generate(small_county().load(), "Alder", 25, (path, contents) => {
       expect read_file("site/{path}") == contents
     })
   })
 }
 
 test "a mistake in the data leaves the published site as it was" with scenarios {
-  with_tool(() => {
+  with_small_county(() => {
     expect run_command("build data site").exit_code == 0
     published = town_receipt()
     write_file("data/homes.csv", "home,value\nHouse,1\nHut,\n")
@@ -116,7 +177,7 @@ test "a mistake in the data leaves the published site as it was" with scenarios 
 }
 
 test "the data can't be overwritten by the site" with scenarios {
-  with_tool(() => {
+  with_small_county(() => {
     expect run_command("build data data") == CommandResult {
       exit_code: 3,
       stderr: "tax-receipts: can't save the site: "
@@ -129,7 +190,7 @@ test "the data can't be overwritten by the site" with scenarios {
 
 test "whatever fails, the site is the old one or the new one" with scenarios {
   set_time_limit(120s)
-  with_tool(() => {
+  with_small_county(() => {
     expect run_command("build data site --title Old").exit_code == 0
     write_file("site/.git/HEAD", "mine")
     check_all_or_nothing("build data site --title New")
@@ -137,52 +198,22 @@ test "whatever fails, the site is the old one or the new one" with scenarios {
 }
 
 test "two builds at once don't mix their pages" with scenarios {
-  with_tool(() => {
+  with_small_county(() => {
     expect run_command("build data site --title Old").exit_code == 0
     write_file("site/.git/HEAD", "mine")
     check_concurrent("build data site --title One", "build data site --title Two", busy: ["busy"])
   })
 }
 
-// Replaces the small county with a town that has these files, and no transfers or revenues if
-// they're left out.
-fn with_town(files: [(Sheet, Text)], scene: fn()) {
-  with_tool(() => {
-    remove_file("data/revenues.csv")
-    write_file("data/funds.csv", "fund\nGeneral\n")
-    write_file("data/transfers.csv", "from,to,amount\n")
-    write_file("data/areas.csv", "area\nCenter\n")
-    write_file("data/districts.csv", "district,covers\nTown,*\n")
-    write_file("data/homes.csv", "home,value\nHouse,100000\n")
-    for (file, rows) in files {
-      write_file(
-        "data/{file.file()}",
-        "{file.header()}{if file is :taxes { ",raises" } else { "" }}\n{rows}",
-      )
-    }
-
-    scene()
-  })
-}
-
-fn expect_costs(lines: Str) {
-  expect run_command("costs data") == CommandResult { stdout: "{lines}\n" }
-}
-
-// Every command refuses the data in the same words, and prints nothing else.
-fn expect_refusal(beginning: Str) {
-  refusal = run_command("check data")
-  expect refusal.exit_code == 1 and refusal.stdout == "" and refusal.stderr.starts_with(beginning)
-  expect run_command("costs data") == refusal and run_command("build data site") == refusal
-}
-
 test "a levy that covers a service leaves the general tax nothing to pay there" with scenarios {
-  files: List<(Sheet, Text)> = [
-    (:services, "Police,Safety\nLibraries,Culture"),
-    (:spending, "General,Police,8000000\nGeneral,Libraries,2000000"),
-    (:taxes, "Town,General levy,8,General,,\nTown,Library levy,2,General,Libraries,2000000"),
-  ]
-  with_town(files, () => expect_costs("""
+  files = town()
+    .with_rows(:services, "Police,Safety\nLibraries,Culture")
+    .with_rows(:spending, "General,Police,8000000\nGeneral,Libraries,2000000")
+    .with_rows(:taxes, """
+      Town,General levy,8,General,,
+      Town,Library levy,2,General,Libraries,2000000
+      """)
+  with_data(files, () => expect_costs("""
     Police: $8,000,000.00 spent, $0.00 tied, $8,000,000.00 left
     Libraries: $2,000,000.00 spent, $2,000,000.00 tied, $0.00 left
     Total: $10,000,000.00 spent, $2,000,000.00 tied, $8,000,000.00 left
@@ -192,20 +223,19 @@ test "a levy that covers a service leaves the general tax nothing to pay there" 
 }
 
 test "grants and fees come off the budget, and income with no earmark doesn't" with scenarios {
-  files: List<(Sheet, Text)> = [
-    (:services, "Police,Safety\nClinics,Health\nPool,Culture"),
-    (:spending, "General,Police,6000\nGeneral,Clinics,10000\nGeneral,Pool,2000"),
-    (
-      :revenues,
-      """
-        State health grant,General,"$9,000",Health
-        Pool fees,General,1000,Pool
-        Sales tax,General,3000,
-        """,
-    ),
-    (:taxes, "Town,General levy,5,General,,5000\nTown,Wellness levy,1,General,Clinics; Pool,"),
-  ]
-  with_town(files, () => expect_costs("""
+  files = town()
+    .with_rows(:services, "Police,Safety\nClinics,Health\nPool,Culture")
+    .with_rows(:spending, "General,Police,6000\nGeneral,Clinics,10000\nGeneral,Pool,2000")
+    .with_rows(:revenues, """
+      State health grant,General,"$9,000",Health
+      Pool fees,General,1000,Pool
+      Sales tax,General,3000,
+      """)
+    .with_rows(:taxes, """
+      Town,General levy,5,General,,5000
+      Town,Wellness levy,1,General,Clinics; Pool,
+      """)
+  with_data(files, () => expect_costs("""
     Police: $6,000.00 spent, $0.00 tied, $6,000.00 left
     Clinics: $10,000.00 spent, $9,000.00 tied, $1,000.00 left
     Pool: $2,000.00 spent, $1,000.00 tied, $1,000.00 left
@@ -216,15 +246,8 @@ test "grants and fees come off the budget, and income with no earmark doesn't" w
 }
 
 test "tied money comes off a transfer that it crosses" with scenarios {
-  files: List<(Sheet, Text)> = [
-    (:services, "Police,Safety\nLibraries,Culture\nParks,Culture\nPool,Culture"),
-    (:funds, "General\nLeisure"),
-    (:spending, "General,Police,600\nLeisure,Libraries,500\nLeisure,Parks,300\nLeisure,Pool,200"),
-    (:transfers, "General,Leisure,400"),
-    (:revenues, "Pool fees,Leisure,200,Pool"),
-    (:taxes, "Town,General levy,5,General,,\nTown,Library levy,1,General,Libraries,250"),
-  ]
-  with_town(files, () => expect_costs("""
+  files = leisure_town().plus_rows(:taxes, "Town,Library levy,1,General,Libraries,250")
+  with_data(files, () => expect_costs("""
     Police: $600.00 spent, $0.00 tied, $600.00 left
     Libraries: $500.00 spent, $250.00 tied, $250.00 left
     Parks: $300.00 spent, $0.00 tied, $300.00 left
@@ -236,20 +259,16 @@ test "tied money comes off a transfer that it crosses" with scenarios {
 }
 
 test "tied sources take turns, the narrowest first and then revenues before taxes" with scenarios {
-  files: List<(Sheet, Text)> = [
-    (:services, "Police,Safety\nFire,Safety\nParks,Culture"),
-    (:spending, "General,Police,80\nGeneral,Fire,20\nGeneral,Parks,100"),
-    (:revenues, "Safety grant,General,25,Safety"),
-    (
-      :taxes,
-      """
-        Town,General levy,5,General,,
-        Town,Fire and parks levy,1,General,Fire; Parks,55
-        Town,Police levy,1,General,Police,50
-        """,
-    ),
-  ]
-  with_town(files, () => expect_costs("""
+  files = town()
+    .with_rows(:services, "Police,Safety\nFire,Safety\nParks,Culture")
+    .with_rows(:spending, "General,Police,80\nGeneral,Fire,20\nGeneral,Parks,100")
+    .with_rows(:revenues, "Safety grant,General,25,Safety")
+    .with_rows(:taxes, """
+      Town,General levy,5,General,,
+      Town,Fire and parks levy,1,General,Fire; Parks,55
+      Town,Police levy,1,General,Police,50
+      """)
+  with_data(files, () => expect_costs("""
     Police: $80.00 spent, $65.00 tied, $15.00 left
     Fire: $20.00 spent, $15.00 tied, $5.00 left
     Parks: $100.00 spent, $50.00 tied, $50.00 left
@@ -261,15 +280,14 @@ test "tied sources take turns, the narrowest first and then revenues before taxe
 }
 
 test "tied money doesn't come off a circle back to its own fund" with scenarios {
-  files: List<(Sheet, Text)> = [
-    (:services, "Courts,Safety\nPolice,Safety\nVehicle upkeep,Roads"),
-    (:funds, "General\nGarage"),
-    (:spending, "General,Courts,400\nGeneral,Police,400\nGarage,Vehicle upkeep,200"),
-    (:transfers, "General,Garage,200\nGarage,General,200"),
-    (:revenues, "Court fees,General,360,Courts"),
-    (:taxes, "Town,General levy,5,General,,"),
-  ]
-  with_town(files, () => expect_costs("""
+  files = town()
+    .with_rows(:services, "Courts,Safety\nPolice,Safety\nVehicle upkeep,Roads")
+    .with_rows(:funds, "General\nGarage")
+    .with_rows(:spending, "General,Courts,400\nGeneral,Police,400\nGarage,Vehicle upkeep,200")
+    .with_rows(:transfers, "General,Garage,200\nGarage,General,200")
+    .with_rows(:revenues, "Court fees,General,360,Courts")
+    .with_rows(:taxes, "Town,General levy,5,General,,")
+  with_data(files, () => expect_costs("""
     Courts: $400.00 spent, $360.00 tied, $40.00 left
     Police: $400.00 spent, $0.00 tied, $400.00 left
     Vehicle upkeep: $200.00 spent, $0.00 tied, $200.00 left
@@ -279,13 +297,12 @@ test "tied money doesn't come off a circle back to its own fund" with scenarios 
 }
 
 test "costs lists services in file order, and its tied column adds up" with scenarios {
-  files: List<(Sheet, Text)> = [
-    (:services, "Parks,Culture\nMuseum,Culture\nPool,Culture\nLibraries,Culture"),
-    (:spending, "General,Libraries,412020\nGeneral,Pool,343535\nGeneral,Parks,244445"),
-    (:revenues, "Gift,General,100,Culture"),
-    (:taxes, "Town,General levy,5,General,,"),
-  ]
-  with_town(files, () => expect_costs("""
+  files = town()
+    .with_rows(:services, "Parks,Culture\nMuseum,Culture\nPool,Culture\nLibraries,Culture")
+    .with_rows(:spending, "General,Libraries,412020\nGeneral,Pool,343535\nGeneral,Parks,244445")
+    .with_rows(:revenues, "Gift,General,100,Culture")
+    .with_rows(:taxes, "Town,General levy,5,General,,")
+  with_data(files, () => expect_costs("""
     Parks: $244,445.00 spent, $24.45 tied, $244,420.55 left
     Museum: $0.00 spent, $0.00 tied, $0.00 left
     Pool: $343,535.00 spent, $34.35 tied, $343,500.65 left
@@ -296,57 +313,25 @@ test "costs lists services in file order, and its tied column adds up" with scen
 }
 
 test "a revenue that overdraws is refused with its file and line" with scenarios {
-  files: List<(Sheet, Text)> = [
-    (:services, "Police,Safety\nLibraries,Culture\nParks,Culture\nPool,Culture"),
-    (:funds, "General\nLeisure"),
-    (:spending, "General,Police,600\nLeisure,Libraries,500\nLeisure,Parks,300\nLeisure,Pool,200"),
-    (:transfers, "General,Leisure,400"),
-    (:revenues, "Pool fees,Leisure,200,Pool\nLibrary grant,General,400.01,Libraries"),
-    (:taxes, "Town,General levy,5,General,,"),
-  ]
-  with_town(files, () => expect_refusal("revenues.csv:3: this would overdraw"))
+  files = leisure_town().plus_rows(:revenues, "Library grant,General,400.01,Libraries")
+  with_data(files, () => expect_refusal("revenues.csv:3: this would overdraw"))
 }
 
 test "a fund that gets more than it pays out is refused by name" with scenarios {
-  files: List<(Sheet, Text)> = [
-    (:services, "Police,Safety\nLibraries,Culture\nParks,Culture\nPool,Culture"),
-    (:funds, "General\nLeisure"),
-    (:spending, "General,Police,600\nLeisure,Libraries,500\nLeisure,Parks,300\nLeisure,Pool,200"),
-    (:transfers, "General,Leisure,400"),
-    (:revenues, "Pool fees,Leisure,200,Pool\nRents,Leisure,100.01,"),
-    (:taxes, "Town,General levy,5,General,,\nTown,Culture levy,1,Leisure,,300"),
-  ]
-  with_town(files, () => expect_refusal(`taxes.csv: "Leisure" gets $0.01 more`))
+  files = leisure_town()
+    .plus_rows(:revenues, "Rents,Leisure,100.01,")
+    .plus_rows(:taxes, "Town,Culture levy,1,Leisure,,300")
+  with_data(files, () => expect_refusal(`taxes.csv: "Leisure" gets $0.01 more`))
 }
 
 test "costs leaves out a service that gets no cent of a tax's $100" with scenarios {
-  with_tool(() => {
+  with_small_county(() => {
     write_file("data/revenues.csv", "source,fund,amount,earmark\nFees,General,19.99,Fire\n")
-    write_file("data/spending.csv", small_county(:spending).replace("Police,60", "Police,60000"))
+    spending = small_county().text_of(:spending).replace("Police,60", "Police,60000")
+    write_file("data/spending.csv", spending)
     expect run_command("costs data").stdout.lines()[4..]
       == ["County: Levy: Police $99.97; Books $0.03", "City: Guard: Police $100.00"]
   })
-}
-
-fn with_small_town(scene: fn()) {
-  files: List<(Sheet, Text)> = [
-    (:services, "Police,Safety\nLibraries,Culture"),
-    (:spending, "General,Police,8000\nGeneral,Libraries,2000"),
-    (:taxes, "Town,General levy,8,General,,"),
-  ]
-  with_town(files, scene)
-}
-
-fn expect_built(counts: Str) {
-  expect run_command("build data site") == CommandResult { stdout: "Wrote {counts}.\n" }
-}
-
-fn expect_stopped_by(file: Str, folder: Str = "site") {
-  expect run_command("build data {folder}") == CommandResult {
-    exit_code: 3,
-    stderr: "tax-receipts: can't save the site: "
-      + "its folder has \"{file}\", which this program didn't write\n",
-  }
 }
 
 test "looking at the site doesn't stop the next build, but saving a file there does"
@@ -412,6 +397,7 @@ test "a removed home's pages go, though a hidden file beside them stays" with sc
   })
 }
 
+const fines = "source,fund,amount,earmark\nFines,General,5,Police\n"
 const police_grant = "source,fund,amount,earmark\nPolice grant,General,2000,Police\n"
 
 // Every command exits with 2, names each of these, and writes nothing.
@@ -493,7 +479,7 @@ fn Saved.name(self) -> Text {
 fn Saved.make(self) {
   path: Path = "data/{@name()}"
   match @holder {
-    :file => io.save(path, small_county(:revenues) + "Fines,General,5,Police\n")
+    :file => io.save(path, fines)
     :folder => io.make_folders(path)
     :link => file_details.make_symlink("grants.csv", path)
     :broken_link => file_details.make_symlink("gone.csv", path)
@@ -505,10 +491,10 @@ test "whatever is saved under a name for revenues is used or refused" (things: L
     with Fs, Disk, FileInfo, FileControl = FakeDisk.new() {
   io.make_folders("data")
   for file in Sheet.all {
-    if file is not :revenues { io.save("data/{file.file()}", small_county(file)) }
+    if file is not :revenues { io.save("data/{file.file()}", small_county().text_of(file)) }
   }
 
-  io.save("data/grants.csv", small_county(:revenues) + "Fines,General,5,Police\n")
+  io.save("data/grants.csv", fines)
   saved = things.group_by(thing => thing.name()).map((_, namesakes) => namesakes[0])
   for thing in saved { thing.make() }
 
