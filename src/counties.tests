@@ -107,7 +107,7 @@ pub fn Levy.purposes(self) -> List<Text> {
 
 pub fn County.files(self) -> DataFiles { DataFiles(file => @text_of(file)) }
 
-pub fn County.text_of(self, file: Sheet) -> Text {
+fn County.text_of(self, file: Sheet) -> Text {
   var rows = List<Text>()
   match file {
     :services => {

@@ -4,7 +4,6 @@ import ./costs
 import ./folding { Threshold }
 import ./money { Amount, Mills, Usd }
 import ./region { Area, AreaId, District, DistrictId, Region }
-import ./sheet { Sheet }
 import ./site
 import ./tax { Earmark, Tax }
 
@@ -98,19 +97,6 @@ pub fn region_of(rows: [Row], levies: [Levy]) -> Region {
 
   region.costs = costs.of_services(budget, [])
   region
-}
-
-// The files of a small county that's valid. Its Town pays the city as well as the county.
-pub table small_county(file: Sheet) -> Str {
-  :services  => "service,group\nPolice,Safety\nFire,Safety\nBooks,Culture\n"
-  :funds     => "fund\nGeneral\nLibrary\n"
-  :spending  => "fund,service,amount\nGeneral,Police,60\nGeneral,Fire,20\nLibrary,Books,50\n"
-  :transfers => "from,to,amount\nGeneral,Library,20\n"
-  :revenues  => "source,fund,amount,earmark\n"
-  :areas     => "area\nTown\nFarms\n"
-  :districts => "district,covers\nCounty,*\nCity,Town\n"
-  :taxes     => "district,tax,mills,fund,earmark\nCounty,Levy,5,General,\nCity,Guard,2,General,Safety\n"
-  :homes     => "home,value\nHouse,200000\n"
 }
 
 // Passes `add` the path and the contents of each of the site's files.

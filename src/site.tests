@@ -1,15 +1,14 @@
 import random
 import ./costs
 import ./counties { County, area_count, district_count, district_of, numbers, tax_count }
-import ./fixtures {
-  AreaNumber, Levy, Row, RowAmount, fund_count, region_of, service_count, small_county,
-}
-import ./loading
+import ./data_files { DataFiles, small_county, town }
+import ./fixtures { AreaNumber, Levy, Row, RowAmount, fund_count, region_of, service_count }
 import ./money { Amount, Usd, dollars, percent, short_dollars }
 import ./region { Home }
-import ./sheet { Sheet }
+import ./sheet
 
-fn files_of(region: Region, threshold: Threshold = 1) -> Map<Text, Text> {
+// Returns each file of a region's site, by its path.
+fn site_of(region: Region, threshold: Threshold = 1) -> Map<Text, Text> {
   var files = Map<Text, Text>()
   fixtures.generate(region, "Receipts", threshold, (path, contents) => {
     expect not files.has(path)
@@ -17,10 +16,6 @@ fn files_of(region: Region, threshold: Threshold = 1) -> Map<Text, Text> {
   })
 
   files
-}
-
-fn county_files(threshold: Threshold = 1) -> Map<Text, Text> {
-  files_of(loading.load(file => small_county(file)), threshold)
 }
 
 fn page_at(files: Map<Text, Text>, path: Str) -> Text { files.get(path) else panic("no {path}") }
@@ -40,7 +35,7 @@ fn dollars_in(rows: Str) -> List<Usd> {
 }
 
 test "a receipt shows what the bill buys, and who charges it" {
-  page = page_at(county_files(), "receipts/town/house/index.html")
+  page = page_at(site_of(small_county().load()), "receipts/town/house/index.html")
   expect page.contains("<h1>House in Town</h1>")
   expect amounts_in(page, "What it buys") == [900, 300, 200, 1400]
   expect amounts_in(page, "Who charges it") == [1000, 400, 1400]
@@ -48,7 +43,7 @@ test "a receipt shows what the bill buys, and who charges it" {
 }
 
 test "a folded line names what's in it" {
-  page = page_at(county_files(threshold: 25), "receipts/town/house/index.html")
+  page = page_at(site_of(small_county().load(), threshold: 25), "receipts/town/house/index.html")
   expect amounts_in(page, "What it buys") == [900, 500, 1400]
   expect page.contains("Everything else") and page.contains("Fire, Books")
 }
@@ -56,37 +51,33 @@ test "a folded line names what's in it" {
 test "a long folded line names its largest services, and counts the rest" {
   rows: List<Row> = [6, 5, 4, 3, 2, 1].map(n => Row.spend(0, n - 1, RowAmount(Usd(n))))
   region = generated_region(rows, [Levy { areas: [0], fund: 0, flat: 21 }], 0)
-  expect page_at(files_of(region, 100), "receipts/area-0/home/index.html")
+  expect page_at(site_of(region, 100), "receipts/area-0/home/index.html")
     .contains("Service 5, Service 4, Service 3, Service 2 and 2 more")
 }
 
 test "a line's bar is as long as its share of the bill, rounded up" {
-  page = page_at(county_files(), "receipts/town/house/index.html")
+  page = page_at(site_of(small_county().load()), "receipts/town/house/index.html")
   expect between(page, "width:", "%") == ["65", "22", "15"]
 }
 
 test "a line's page describes its service, and has a route to each fund that pays for it" {
-  files = files_of(loading.load(file => match file {
-    :services => "service,group,about\nPolice,Safety,\nFire,Safety,\nBooks,Culture,Two branches.\n"
-    :spending => small_county(file) + "General,Books,5\n"
-    else => small_county(file)
-  }))
-
+  county = small_county()
+    .plus_column(:services, "about", ["", "", "Two branches."])
+    .plus_rows(:spending, "General,Books,5")
+  files = site_of(county.load())
   page = page_at(files, "receipts/town/house/line-books.html")
   expect page.contains("Two branches.")
   expect routes_on(page) == ["General → Library → Books", "General → Books"]
 }
 
 test "a route never crosses a transfer that was used up before its tax's turn" {
-  files = files_of(loading.load(file => match file {
-    :funds => small_county(file) + "Trust\nArchive\nRecords\n"
-    :spending => small_county(file) + "Archive,Fire,10\n"
-    :transfers => small_county(file)
-      + "Library,Archive,5\nGeneral,Trust,5\nTrust,Records,5\nRecords,Archive,5\n"
-    :taxes => "district,tax,mills,fund,earmark,raises\nCounty,Levy,5,General,,\n"
-      + "City,Reading,2,General,Books,20\n"
-    else => small_county(file)
-  }))
+  county = small_county()
+    .plus_rows(:funds, "Trust\nArchive\nRecords")
+    .plus_rows(:spending, "Archive,Fire,10")
+    .plus_rows(:transfers, "Library,Archive,5\nGeneral,Trust,5\nTrust,Records,5\nRecords,Archive,5")
+    .with_rows(:taxes, "County,Levy,5,General,\nCity,Reading,2,General,Books")
+    .plus_column(:taxes, "raises", ["", "20"])
+  files = site_of(county.load())
 
   // The Reading levy uses up the transfer to Library, which is on the shortest route to Archive.
   expect routes_on(page_at(files, "receipts/town/house/line-books.html"))
@@ -95,26 +86,19 @@ test "a route never crosses a transfer that was used up before its tax's turn" {
     == ["General → Fire", "General → Trust → Records → Archive → Fire"]
 }
 
-// A county's one tax goes to a general fund, which passes each town what it spends on roads.
-fn files_with_towns(amounts: [Int]) -> Map<Text, Text> {
-  towns = List.filled_by(amounts.size, at => ("Town {at + 1}", amounts[at]))
-  files_from_rows(file => match file {
-    :services => "Roads,Transport"
-    :funds => "General\n" + towns.map(((name, _)) => name).join("\n")
-    :spending => towns.map(((name, amount)) => "{name},Roads,{amount}").join("\n")
-    :transfers => towns.map(((name, amount)) => "General,{name},{amount}").join("\n")
-    :revenues => ""
-    :areas => "Center"
-    :districts => "County,*"
-    :taxes => "County,General levy,8,General,,"
-    :homes => "House,100000"
-  })
-}
-
 test "a line's page lists the five largest routes, and counts the rest" {
-  files = files_with_towns([1000, 2000, 3000, 4000, 5000, 6000, 7000])
+  // The one tax goes to a general fund, which passes each town what it spends on roads.
+  towns = [1, 2, 3, 4, 5, 6, 7]
+  county = town()
+    .with_rows(:services, "Roads,Transport")
+    .plus_rows(:funds, towns.map(n => "Town {n}").join("\n"))
+    .with_rows(:spending, towns.map(n => "Town {n},Roads,{n * 1000}").join("\n"))
+    .with_rows(:transfers, towns.map(n => "General,Town {n},{n * 1000}").join("\n"))
+    .with_rows(:districts, "County,*")
+    .with_rows(:taxes, "County,General levy,8,General,,")
+  files = site_of(county.load())
   page = page_at(files, "receipts/center/house/line-roads.html")
-  expect routes_on(page) == [7, 6, 5, 4, 3].map(town => "General → Town {town} → Roads")
+  expect routes_on(page) == [7, 6, 5, 4, 3].map(n => "General → Town {n} → Roads")
   expect words_in(page).contains("Town 3 → Roads and 2 more $800.00")
   expect files.size == 14
 }
@@ -133,32 +117,28 @@ test "each tax and service has the routes that carry the most, up to five, and a
   threshold: Threshold,
 ) {
   towns = all_towns[..count]
-  rows = numbers(count).map(n => (n, towns[n]))
-  files = files_from_rows(
-    file => match file {
-      :services => "Roads,All\nParks,All"
-      :funds => "General\n" + rows.map(((n, _)) => "Town {n}").join("\n")
-      :spending => rows
-        .map(((n, town)) => "Town {n},Roads,{town.roads}\nTown {n},Parks,{town.parks}")
-        .join("\n")
-      :transfers => rows.map(((n, _)) => "General,Town {n},1").join("\n")
-      :revenues => rows.map(((n, town)) => "Grant,Town {n},{town.grant()},Roads").join("\n")
-      :areas => "Center"
-      :districts => "County,*"
-      :taxes => "County,One,8,General,,\nCounty,Other,9,General,,"
-      :homes => "House,1000000000"
-    },
-    threshold,
-  )
+  var county = town()
+    .with_rows(:services, "Roads,All\nParks,All")
+    .with_rows(:districts, "County,*")
+    .with_rows(:taxes, "County,One,8,General,,\nCounty,Other,9,General,,")
+    .with_rows(:homes, "House,1000000000")
+  for n, budget in towns {
+    county = county
+      .plus_rows(:funds, "Town {n}")
+      .plus_rows(:spending, "Town {n},Roads,{budget.roads}\nTown {n},Parks,{budget.parks}")
+      .plus_rows(:transfers, "General,Town {n},1")
+      .plus_rows(:revenues, "Grant,Town {n},{budget.grant()},Roads")
+  }
 
+  files = site_of(county.load(), threshold)
   payments =
     files.values().flat_map(page => between(page, "<tr>", "</tr>")).filter(row => row.contains("→"))
   expect payments.size == 4
   for row in payments {
-    shares = towns.map(town => town.share_of(is_roads: row.contains("Roads")))
+    shares = towns.map(budget => budget.share_of(is_roads: row.contains("Roads")))
     listed = routes_on(row).map(route => route.words().list()[3].to_int() else panic("{route}"))
     expect Set.of(listed).size == listed.size == min(count, 5)
-    expect listed.map(town => shares[town]) == shares.sorted().reversed().first_items(5)
+    expect listed.map(n => shares[n]) == shares.sorted().reversed().first_items(5)
     expect between(words_in(row), " and ", " $").join("")
       == if count > 5 { "{count - 5} more" } else { "" }
   }
@@ -179,7 +159,7 @@ fn routes_on(page: Str) -> List<Text> {
 fn without_tags(html: Str) -> Text { between(html, ">", "<").join("") }
 
 test "a line's page shows each tax that pays for it, and the route that the money takes" {
-  files = county_files()
+  files = site_of(small_county().load())
   police = page_at(files, "receipts/town/house/line-police.html")
   expect amounts_in(police, "Taxes that pay for it") == [600, 300, 900]
   expect police.contains("75.0% of the $400.00") and police.contains("earmarked for: Safety")
@@ -190,14 +170,18 @@ test "a line's page shows each tax that pays for it, and the route that the mone
 }
 
 test "a folded line's page has each service in it" {
-  page = page_at(county_files(threshold: 25), "receipts/town/house/line-everything-else.html")
+  page = page_at(
+    site_of(small_county().load(), threshold: 25),
+    "receipts/town/house/line-everything-else.html",
+  )
   expect between(page, "<h2>", "</h2>") == ["Fire", "Books"]
   expect page.contains("less than 25% of the bill")
-  expect not page_at(county_files(), "receipts/town/house/line-fire.html").contains("<h2>")
+  expect not page_at(site_of(small_county().load()), "receipts/town/house/line-fire.html")
+    .contains("<h2>")
 }
 
 test "a tax's page says who pays it, and where each $100 goes" {
-  files = county_files()
+  files = site_of(small_county().load())
   levy = page_at(files, "taxes/county-levy.html")
   expect amounts_in(levy, "Where each $100 ends up") == [60, 20, 20, 100]
   expect levy.contains("Town · Farms") and not levy.contains("earmarked")
@@ -209,9 +193,8 @@ test "a tax's page says who pays it, and where each $100 goes" {
 }
 
 test "a tax's page doesn't give 0% to a service that the tax pays for" {
-  spending = "fund,service,amount\nGeneral,Police,30000000\nGeneral,Fire,1000\nLibrary,Books,50\n"
-  files =
-    files_of(loading.load(file => if file == :spending { spending } else { small_county(file) }))
+  spending = "General,Police,30000000\nGeneral,Fire,1000\nLibrary,Books,50"
+  files = site_of(small_county().with_rows(:spending, spending).load())
   expect amounts_in(page_at(files, "receipts/town/house/line-fire.html"), "Taxes that pay for it")
     == [0.03, 0.01, 0.04]
   expect rows_in(page_at(files, "taxes/city-guard.html"), "Where each $100 ends up")
@@ -219,7 +202,7 @@ test "a tax's page doesn't give 0% to a service that the tax pays for" {
 }
 
 test "a fund's page keeps what it spends apart from what it passes on" {
-  files = county_files()
+  files = site_of(small_county().load())
   general = page_at(files, "funds/general.html")
   expect amounts_in(general, "What it spends") == [60, 20, 80]
   expect amounts_in(general, "What it passes to other funds") == [20, 20]
@@ -231,28 +214,19 @@ test "a fund's page keeps what it spends apart from what it passes on" {
 }
 
 // The small county, with a grant and a levy that are tied, and a rent and a levy that aren't.
-fn tied_county_files(threshold: Threshold = 1) -> Map<Text, Text> {
-  files_of(
-    loading.load(file => match file {
-      :revenues => """
-        source,fund,amount,earmark,about
-        Rents,General,3,,
-        State <grant>,General,15,Books,For new <books>.
-        Fines,Library,5,Culture,
-        """
-      :taxes => """
-        district,tax,mills,fund,earmark,raises
-        County,Levy,5,General,,30
-        City,Guard,2,General,Safety,40.02
-        """
-      else => small_county(file)
-    }),
-    threshold,
-  )
+fn tied_county() -> DataFiles {
+  small_county()
+    .with_text(:revenues, """
+      source,fund,amount,earmark,about
+      Rents,General,3,,
+      State <grant>,General,15,Books,For new <books>.
+      Fines,Library,5,Culture,
+      """)
+    .plus_column(:taxes, "raises", ["30", "40.02"])
 }
 
 test "a fund's page lists its revenues, and what its taxes raise" {
-  files = tied_county_files()
+  files = site_of(tied_county().load())
   general = page_at(files, "funds/general.html")
   expect rows_in(general, "Its other revenues") == [
     "State <grant> For new <books>. It's earmarked for: Books. $15.00",
@@ -262,11 +236,12 @@ test "a fund's page lists its revenues, and what its taxes raise" {
   expect between(general, "<li>", "</li>").map(item => words_in(item))
     == ["County: Levy It raises $30 a year.", "City: Guard It raises $40.02 a year."]
   expect amounts_in(page_at(files, "funds/library.html"), "Its other revenues") == [5, 5]
-  expect not page_at(county_files(), "funds/general.html").contains("other revenues")
+  expect not page_at(site_of(small_county().load()), "funds/general.html")
+    .contains("other revenues")
 }
 
 test "a fund's page shows how much of each spending and transfer is tied" {
-  files = tied_county_files()
+  files = site_of(tied_county().load())
   (general, library) = (page_at(files, "funds/general.html"), page_at(files, "funds/library.html"))
   expect rows_in(general, "What it spends") == [
     "Police $30.02 tied, $29.98 left $60.00",
@@ -283,7 +258,7 @@ test "a fund's page shows how much of each spending and transfer is tied" {
 const for_all_funds = "That's the total for all funds, including any that serve other areas."
 
 test "a line's page gives its service's budget, and the tied sources that help pay for it" {
-  files = tied_county_files()
+  files = site_of(tied_county().load())
   books = page_at(files, "receipts/farms/house/line-books.html")
   expect words_in(books).contains(
     "Its whole budget is $50 a year. {for_all_funds} Tied money pays for $20 of that, which leaves $30."
@@ -293,34 +268,25 @@ test "a line's page gives its service's budget, and the tied sources that help p
   expect rows_in(page_at(files, "receipts/town/house/line-police.html"), "Tied money in its budget")
     == ["City: Guard $30.02", "Total $30.02"]
 
-  untied = page_at(county_files(), "receipts/town/house/line-fire.html")
+  untied = page_at(site_of(small_county().load()), "receipts/town/house/line-fire.html")
   expect words_in(untied).contains("Its whole budget is $20 a year. {for_all_funds}")
   expect not untied.contains("Tied")
 }
 
-table town_with_two_fire_services(file: Sheet) -> Str {
-  :services  => "Fire,Safety"
-  :funds     => "City Fund\nRural Fund"
-  :spending  => "City Fund,Fire,6000\nRural Fund,Fire,4000"
-  :transfers => ""
-  :revenues  => "State grant,City Fund,500,Fire"
-  :areas     => "Center\nHills"
-  :districts => "City,Center\nRural,Hills"
-  :taxes     => "City,General levy,8,City Fund,,\nRural,Fire levy,2,Rural Fund,Fire,2000\nRural,Engine levy,1,Rural Fund,Fire,1000"
-  :homes     => "House,100000"
-}
-
-// Takes each file without its headings. A tax's row ends with what it raises.
-fn files_from_rows(rows_of: fn(Sheet) -> Text, threshold: Threshold = 1) -> Map<Text, Text> {
-  region = loading.load(file => {
-    "{file.header()}{if file is :taxes { ",raises" } else { "" }}\n{rows_of(file)}"
-  })
-
-  files_of(region, threshold)
-}
-
 test "a line's page says that a budget spans areas, and gives other areas' taxes one last row" {
-  files = files_from_rows(file => town_with_two_fire_services(file))
+  county = town()
+    .with_rows(:services, "Fire,Safety")
+    .with_rows(:funds, "City Fund\nRural Fund")
+    .with_rows(:spending, "City Fund,Fire,6000\nRural Fund,Fire,4000")
+    .with_rows(:revenues, "State grant,City Fund,500,Fire")
+    .with_rows(:areas, "Center\nHills")
+    .with_rows(:districts, "City,Center\nRural,Hills")
+    .with_rows(:taxes, """
+      City,General levy,8,City Fund,,
+      Rural,Fire levy,2,Rural Fund,Fire,2000
+      Rural,Engine levy,1,Rural Fund,Fire,1000
+      """)
+  files = site_of(county.load())
   expect files.size == 12
 
   center = page_at(files, "receipts/center/house/line-fire.html")
@@ -341,32 +307,36 @@ test "a line's page says that a budget spans areas, and gives other areas' taxes
 }
 
 test "a folded line's page gives the budget of each service in it" {
-  page = page_at(tied_county_files(threshold: 25), "receipts/town/house/line-everything-else.html")
+  page = page_at(
+    site_of(tied_county().load(), threshold: 25),
+    "receipts/town/house/line-everything-else.html",
+  )
   expect between(page, "<h2>", "</h2>") == ["Fire", "Books"]
   expect between(page, "whole budget is ", " ") == ["$20", "$50"]
 }
 
 test "how it works explains tied money, and says how much there is" {
-  words = words_in(page_at(tied_county_files(), "how-it-works.html"))
+  words = words_in(page_at(site_of(tied_county().load()), "how-it-works.html"))
   expect words.contains("Tied money comes off first")
     and words.contains("have $60.02 of tied money")
 }
 
 test "the total of the budgets leaves out transfers" {
-  page = page_at(county_files(), "how-it-works.html")
+  page = page_at(site_of(small_county().load()), "how-it-works.html")
   expect page.contains("spend $130. They also pass $20")
 }
 
 test "names are shown as text, whatever is in them" {
-  files = files_of(loading.load(file => {
-    var text = Text(small_county(file))
+  county = DataFiles(file => {
+    var text = small_county().text_of(file)
     for name in ["Town", "House", "Police", "General", "City", "Levy"] {
       text = text.replace(name, "<script>{name}")
     }
 
     text
-  }))
+  })
 
+  files = site_of(county.load())
   expect files.all((_, contents) => not contents.contains("<script"))
   expect page_at(files, "index.html").contains("&lt;script&gt;Town")
 }
@@ -383,7 +353,7 @@ test "the amounts on a receipt add up, and it names just the districts that cove
   threshold: Threshold,
 ) {
   region = generated_region(rows, levies, value)
-  page = page_at(files_of(region, threshold), "receipts/area-{area}/home/index.html")
+  page = page_at(site_of(region, threshold), "receipts/area-{area}/home/index.html")
 
   var owed = Usd(0)
   for at, levy in levies {
@@ -404,7 +374,7 @@ test "each line links to a page whose amounts add up to it" (
   value: Amount,
   threshold: Threshold,
 ) {
-  files = files_of(generated_region(rows, levies, value), threshold)
+  files = site_of(generated_region(rows, levies, value), threshold)
   folder = "receipts/area-0/home"
   page = page_at(files, "{folder}/index.html")
   amounts = amounts_in(page, "What it buys")
@@ -417,7 +387,7 @@ test "each line links to a page whose amounts add up to it" (
 }
 
 test "every link leads to a page of the site" (rows: List<Row>, levies: List<Levy>, value: Amount) {
-  files = files_of(generated_region(rows, levies, value))
+  files = site_of(generated_region(rows, levies, value))
   for path, contents in files {
     for link in between(contents.replace("'", "\""), "href=\"", "\"") {
       var target = path.split('/').list()
@@ -433,12 +403,6 @@ test "every link leads to a page of the site" (rows: List<Row>, levies: List<Lev
       expect files.has(target.join("/"))
     }
   }
-}
-
-// The tests from here on go from a generated county's files to what a resident reads.
-
-fn site_of(county: County, threshold: Threshold = 1) -> Map<Text, Text> {
-  files_of(loading.load(file => county.text_of(file)), threshold)
 }
 
 // Returns the words of some HTML, with one space between each two.
@@ -487,7 +451,7 @@ test "the front page has each area's own districts and bills, and links to its r
   seed: u32,
 ) {
   county = counties.generate(seed)
-  files = site_of(county)
+  files = site_of(county.files().load())
   sections = between(page_at(files, "index.html"), "<section>", "</section>")
   expect sections.size == area_count
   for area, section in sections {
@@ -514,7 +478,7 @@ test "a charge's working has the value that's left after the exemption" {
     City,Exempt,2,300000,,General,
     City,Fee,,,85,General,
     """
-  files = files_of(loading.load(file => if file == :taxes { taxes } else { small_county(file) }))
+  files = site_of(small_county().with_text(:taxes, taxes).load())
   expect rows_in(page_at(files, "receipts/town/house/index.html"), "Who charges it") == [
     "County: Levy 3.85 mills on $175,000, after an exemption of $25,000 $673.75",
     "County: Both 1 mill on $149,999.50, after an exemption of $50,000.50, plus $12 for each home "
@@ -547,7 +511,7 @@ test "a receipt has just its area's taxes, and repeating each working gives that
   seed: u32,
 ) {
   county = counties.generate(seed)
-  files = site_of(county)
+  files = site_of(county.files().load())
   for area in 0..area_count {
     for home, value in county.homes {
       page = page_at(files, "receipts/area-{area}/home-{home}/index.html")
@@ -604,7 +568,7 @@ test "a receipt's lines and their pages spend each tax once, and only on what it
   threshold: Threshold,
 ) {
   county = counties.generate(seed)
-  files = site_of(county, threshold)
+  files = site_of(county.files().load(), threshold)
   value = county.homes[home]
   total = bill_in(county, area, value)
   receipt = page_at(files, "receipts/area-{area}/home-{home}/index.html")
@@ -629,7 +593,7 @@ test "a receipt's lines and their pages spend each tax once, and only on what it
     expect shown.filter(paid => paid.tax == tax).sum(paid => paid.amount) == owed
   }
 
-  region = loading.load(file => county.text_of(file))
+  region = county.files().load()
   expect shown.map(paid => (paid.tax, paid.service, paid.amount)).sorted()
     == bill.bill_for(region, AreaId.at(region.areas, area), value).payments
       .map(payment => (Int(payment.tax), Int(payment.service), payment.amount))
@@ -638,8 +602,8 @@ test "a receipt's lines and their pages spend each tax once, and only on what it
 
 test "each tax's page has its own rate, fund, earmark, services and areas" (seed: u32) {
   county = counties.generate(seed)
-  files = site_of(county)
-  region = loading.load(file => county.text_of(file))
+  files = site_of(county.files().load())
+  region = county.files().load()
   for tax, levy in county.taxes {
     page = page_at(files, "taxes/district-{district_of(tax)}-tax-{tax}.html")
     words = words_in(page)
@@ -678,7 +642,7 @@ test "each tax's page has its own rate, fund, earmark, services and areas" (seed
 
 test "a tax's page shows a share as all or nothing only if the files make it so" (seed: u32) {
   county = counties.generate(seed)
-  files = site_of(county)
+  files = site_of(county.files().load())
   for tax, levy in county.taxes {
     page = page_at(files, "taxes/district-{district_of(tax)}-tax-{tax}.html")
     paid_for = numbers(service_count).count(service => levy.may_pay_for(service))
@@ -702,7 +666,7 @@ test "the funds' pages and the budgets' total count a transfer as a transfer, an
   seed: u32,
 ) {
   county = counties.generate(seed)
-  files = site_of(county)
+  files = site_of(county.files().load())
   var all_spent = Usd(0), all_passed = Usd(0)
   for fund, amounts in county.spending {
     page = page_at(files, "funds/fund-{fund}.html")
@@ -729,7 +693,7 @@ test "a link to a tax, a fund, a line or a receipt has the heading of the page t
   threshold: Threshold,
 ) {
   county = counties.generate(seed)
-  files = site_of(county, threshold)
+  files = site_of(county.files().load(), threshold)
   for path, contents in files {
     if path == "index.html" or path == "style.css" { continue }
     for link in between(between(contents, "<main>", "</main>")[0], "<a ", "</a>") {
@@ -753,16 +717,11 @@ test "the pages count each grant once, only toward its purposes, and change no b
   county.taxes[0] = counties.Levy { fund: 0, mills: 1000, exemption: 0, flat: 0, earmark: [] }
   revenues = List.filled_by(grants.size, n => {
     earmark = grants[n].services.map(service => "Service {service}").join(";")
-    "\nGrant {n},Fund {grants[n].fund},{grants[n].amount},{earmark}"
+    "Grant {n},Fund {grants[n].fund},{grants[n].amount},{earmark}"
   })
 
-  files = files_of(
-    loading.load(
-      file => county.text_of(file) + if file is :revenues { revenues.join("") } else { "" }
-    ),
-    0,
-  )
-  expect page_at(files, "index.html") == page_at(site_of(county), "index.html")
+  files = site_of(county.files().plus_rows(:revenues, revenues.join("\n")).load(), 0)
+  expect page_at(files, "index.html") == page_at(site_of(county.files().load()), "index.html")
 
   var all_tied = Usd(0)
   for service in 0..service_count {
@@ -795,17 +754,8 @@ test "an area's pages name no district that doesn't cover it, and still count al
   threshold: Threshold,
 ) {
   county = counties.generate(seed)
-  region = loading.load(file => {
-    var lines = county.text_of(file).lines().map(line => Text(line))
-    if file is :taxes {
-      lines[0].add(",raises")
-      for tax, amount in raises { lines[tax + 1].add(",{amount}") }
-    }
-
-    lines.join("\n")
-  })
-
-  files = files_of(region, threshold)
+  region = county.files().plus_column(:taxes, "raises", raises.map(amount => "{amount}")).load()
+  files = site_of(region, threshold)
   for path, page in files {
     if not path.starts_with("receipts/") { continue }
     area = number_after(heading_of(page_at(files, "{path.cut_last('/').0}/index.html")), "Area")
@@ -842,18 +792,13 @@ fn tied_rows(county: County, area: Int, cost: costs.Cost) -> List<Text> {
   rows
 }
 
-// The small county, with these areas and homes.
-fn files_for(areas: [Text], homes: [Text]) -> Map<Text, Text> {
-  files_of(loading.load(file => match file {
-    :areas => "area\n{areas.join("\n")}"
-    :districts => "district,covers\nCounty,*\nCity,*"
-    :homes => "home,value\n{homes.map(home => "{home},100000").join("\n")}"
-    else => small_county(file)
-  }))
-}
-
-// Returns the heading at each receipt's address.
-fn receipts_in(files: Map<Text, Text>) -> Map<Text, Text> {
+// Returns the heading at each receipt's address, if the small county has these areas and homes.
+fn receipt_headings(areas: [Text], homes: [Text]) -> Map<Text, Text> {
+  county = small_county()
+    .with_rows(:areas, areas.join("\n"))
+    .with_rows(:districts, "County,*\nCity,*")
+    .with_rows(:homes, homes.map(home => "{home},100000").join("\n"))
+  files = site_of(county.load())
   Map.of_pairs(files.filter_map((path, page) => if path.ends_with("/index.html") {
     (path, heading_of(page))
   } else {
@@ -863,11 +808,11 @@ fn receipts_in(files: Map<Text, Text>) -> Map<Text, Text> {
 
 test "an area keeps its address when the areas are reordered, or one is added above them" {
   areas: List<Text> = ["北区", "南区", "Zone A+", "Zone A-", "Center"]
-  before = receipts_in(files_for(areas, ["House"]))
+  before = receipt_headings(areas, ["House"])
   expect before.size == 5
   expect before.get("receipts/center/house/index.html") == "House in Center"
 
-  after = receipts_in(files_for(each(areas.reversed(), ["西区"] + areas), ["House"]))
+  after = receipt_headings(each(areas.reversed(), ["西区"] + areas), ["House"])
   for path, heading in before { expect after.get(path) == heading }
 }
 
@@ -906,16 +851,14 @@ test "adding or reordering areas or homes never makes a saved link show another'
   seed: u32,
 ) {
   var rng = random.new(seed), area_names = names_from(areas), home_names = names_from(homes)
-  saved = receipts_in(
-    files_for(
-      area_names[..1 + rng.below(area_names.size)],
-      home_names[..1 + rng.below(home_names.size)],
-    )
+  saved = receipt_headings(
+    area_names[..1 + rng.below(area_names.size)],
+    home_names[..1 + rng.below(home_names.size)],
   )
 
   rng.shuffle(edit area_names)
   rng.shuffle(edit home_names)
-  now = receipts_in(files_for(area_names, home_names))
+  now = receipt_headings(area_names, home_names)
   expect now.size == area_names.size * home_names.size
   for path, heading in saved {
     if now.get(path) is some(shown) { expect shown == heading }
@@ -931,16 +874,12 @@ test "funds, taxes and lines keep their addresses in any order" (spellings: Spel
 
 // Each name is a fund, a tax and a service. Returns the heading of each page.
 fn headings_with_a_fund_for_each(names: [Text]) -> Map<Text, Text> {
-  files = files_from_rows(file => match file {
-    :services => names.map(name => "{name},All").join("\n")
-    :funds => names.join("\n")
-    :spending => names.map(name => "{name},{name},1").join("\n")
-    :transfers | :revenues => ""
-    :areas => "Center"
-    :districts => "市,*"
-    :taxes => names.map(name => "市,{name},1,{name},,").join("\n")
-    :homes => "House,100000"
-  })
-
+  county = town()
+    .with_rows(:services, names.map(name => "{name},All").join("\n"))
+    .with_rows(:funds, names.join("\n"))
+    .with_rows(:spending, names.map(name => "{name},{name},1").join("\n"))
+    .with_rows(:districts, "市,*")
+    .with_rows(:taxes, names.map(name => "市,{name},1,{name},,").join("\n"))
+  files = site_of(county.load())
   Map.of_pairs(files.filter_map((path, page) => (path, try between(page, "<h1>", "</h1>").first())))
 }
