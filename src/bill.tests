@@ -1,11 +1,14 @@
-import ./fixtures { AreaNumber, Levy, area_id, region_of }
+import ./fixtures { AreaNumber, TaxingDistrict, area_id, region_of }
 
 // A county covers areas 0 and 1, and passes a quarter of its money to a city that covers area 0.
 // Nothing covers area 2. Each payment is written as tax>service=amount.
 fn payments_in(area: AreaNumber, value: Amount) -> Text {
   region = region_of(
     [:spend(0, 0, 75), :pass(0, 1, 25), :spend(1, 1, 50), :spend(1, 2, 50)],
-    [Levy { areas: [0, 1], fund: 0, mills: 4 }, Levy { areas: [0], fund: 1, mills: 2 }],
+    [
+      TaxingDistrict { areas: [0, 1], fund: 0, mills: 4 },
+      TaxingDistrict { areas: [0], fund: 1, mills: 2 },
+    ],
   )
   bill_for(region, area_id(region, area), value).payments
     .map(payment => "{Int(payment.tax)}>{Int(payment.service)}={payment.amount}")

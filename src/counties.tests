@@ -14,8 +14,8 @@ pub const home_count = 3
 // Services 0 and 3 are in group 0, and so on.
 const group_count = 3
 
-pub type AreaNumber = Int where 0 <= it < area_count
-pub type HomeNumber = Int where 0 <= it < home_count
+pub type CountyArea = Int where 0 <= it < area_count
+pub type CountyHome = Int where 0 <= it < home_count
 pub type Purpose = service(Int) | group(Int)
 
 pub data Levy { fund: Int, mills: Mills, exemption: Amount, flat: Amount, earmark: List<Purpose> }

@@ -17,9 +17,12 @@ pub type FundNumber = Int where 0 <= it < fund_count
 pub type ServiceNumber = Int where 0 <= it < service_count
 
 // A billion dollars leaves room to balance a fund that's paid many times.
-pub type RowAmount = Usd where 0 <= it <= 1_000_000_000
+pub type EntryAmount = Usd where 0 <= it <= 1_000_000_000
 
-pub type Row = spend(FundNumber, ServiceNumber, RowAmount) | pass(FundNumber, FundNumber, RowAmount)
+// A fund spends on a service, or passes money to another fund.
+pub type BudgetEntry =
+  | spend(FundNumber, ServiceNumber, EntryAmount)
+  | pass(FundNumber, FundNumber, EntryAmount)
 
 pub fn fund_id(budget: Budget, number: Int) -> FundId { FundId.at(budget.funds, number) }
 
@@ -27,14 +30,14 @@ pub fn service_id(budget: Budget, number: Int) -> ServiceId {
   ServiceId.at(budget.services, number)
 }
 
-pub fn budget_of(rows: [Row]) -> Budget {
+pub fn budget_of(entries: [BudgetEntry]) -> Budget {
   var budget = Budget {
     funds: List.filled_by(fund_count, n => Fund { name: "Fund {n}" }),
     services: List.filled_by(service_count, n => Service { name: "Service {n}", group: groups[n] }),
   }
 
-  for row in rows {
-    match row {
+  for entry in entries {
+    match entry {
       :spend(fund, number, amount) => {
         service = service_id(budget, number)
         budget.funds[fund].spending.push(Spending { service, amount })
@@ -50,8 +53,8 @@ pub fn budget_of(rows: [Row]) -> Budget {
 }
 
 // Like `budget_of`, but a fund with a gap spends what's missing on the service of its own number.
-pub fn balanced_budget_of(rows: [Row]) -> Budget {
-  var budget = budget_of(rows)
+pub fn balanced_budget_of(entries: [BudgetEntry]) -> Budget {
+  var budget = budget_of(entries)
   for gap in budget.gaps() {
     service = service_id(budget, Int(gap.fund))
     budget.funds[gap.fund].spending.push(Spending { service, amount: Amount(gap.missing) })
@@ -63,30 +66,30 @@ pub fn balanced_budget_of(rows: [Row]) -> Budget {
 pub type AreaNumber = Int where 0 <= it < 3
 
 // A district with one tax.
-pub data Levy {
+pub data TaxingDistrict {
   areas: List<AreaNumber>,
   fund: FundNumber,
   mills: Mills = 0,
-  flat: RowAmount = 0,
+  flat: EntryAmount = 0,
   purposes: List<ServiceNumber>? = none,
 }
 
 pub fn area_id(region: Region, number: AreaNumber) -> AreaId { AreaId.at(region.areas, number) }
 
 // A tax that can't be traced is left out, since the program refuses it.
-pub fn region_of(rows: [Row], levies: [Levy]) -> Region {
-  budget = balanced_budget_of(rows)
+pub fn region_of(entries: [BudgetEntry], districts: [TaxingDistrict]) -> Region {
+  budget = balanced_budget_of(entries)
   var region = Region { budget, areas: List.filled_by(3, n => Area { name: "Area {n}" }) }
-  for at, levy in levies {
-    areas = levy.areas.map(number => area_id(region, number))
+  for at, district in districts {
+    areas = district.areas.map(number => area_id(region, number))
     region.districts.push(District { name: "District {at}", areas })
     levied = Tax {
       name: "Tax {at}",
       district: DistrictId.at(region.districts, at),
-      fund: fund_id(budget, levy.fund),
-      mills: levy.mills,
-      flat: levy.flat,
-      earmark: levy.purposes.map(numbers => Earmark {
+      fund: fund_id(budget, district.fund),
+      mills: district.mills,
+      flat: district.flat,
+      earmark: district.purposes.map(numbers => Earmark {
         purposes: [],
         services: numbers.map(number => service_id(budget, number)),
       }),

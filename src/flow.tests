@@ -1,10 +1,10 @@
 import ./budget { Gap }
 import ./fixtures {
-  Row, balanced_budget_of, budget_of, fund_count, fund_id, service_count, service_id,
+  BudgetEntry, balanced_budget_of, budget_of, fund_count, fund_id, service_count, service_id,
 }
 
 // Returns the percentage of fund 0's money that each service gets.
-fn percentages(rows: [Row]) -> Text { percentages_in(budget_of(rows)) }
+fn percentages(entries: [BudgetEntry]) -> Text { percentages_in(budget_of(entries)) }
 
 fn percentages_in(budget: Budget) -> Text {
   outlets(budget, fund_id(budget, 0))
@@ -55,7 +55,7 @@ test "money is followed through what isn't tied" {
 test "money doesn't go into a fund, or a circle of them, that has nothing left to spend" {
   var budget = budget_of(
     [:spend(0, 0, 1), :spend(0, 1, 3), :pass(0, 1, 0.01), :spend(1, 2, 5)]
-      + each(List<Row>(), [:pass(1, 2, 9), :pass(2, 1, 9)])
+      + each(List<BudgetEntry>(), [:pass(1, 2, 9), :pass(2, 1, 9)])
   )
   budget.funds[1].spending[0].tied = fine.of(5)
   expect percentages_in(budget) == "0=25 1=75"
@@ -82,8 +82,10 @@ test "a fund that pays out less than it's passed has a gap" {
 
 // Whatever a fund pays out and didn't get from another fund came from outside, such as from a tax.
 // If a transfer were counted twice or lost, following all of that wouldn't give the budget back.
-test "following all outside money gives each service exactly its budget" (rows: List<Row>) {
-  budget = balanced_budget_of(rows)
+test "following all outside money gives each service exactly its budget" (
+  entries: List<BudgetEntry>,
+) {
+  budget = balanced_budget_of(entries)
   received = budget.received()
   var traced = List.filled(service_count, 0.0), budgeted = List.filled(service_count, 0.0)
   for id: FundId, fund in budget.funds {
@@ -100,8 +102,8 @@ fn passage_to(budget: Budget, purposes: [Int]) -> Passage? {
 }
 
 // Returns how often a dollar of fund 0 that's for these purposes crosses each transfer.
-fn crossings(rows: [Row], purposes: [Int]) -> Text {
-  budget = budget_of(rows)
+fn crossings(entries: [BudgetEntry], purposes: [Int]) -> Text {
+  budget = budget_of(entries)
   found = passage_to(budget, purposes) else return "none"
   found.transfers
     .map(leg => {
@@ -112,7 +114,7 @@ fn crossings(rows: [Row], purposes: [Int]) -> Text {
 }
 
 test "earmarked money crosses only the transfers that lead to its purposes" {
-  rows: List<Row> = [
+  entries: List<BudgetEntry> = [
     :spend(0, 0, 10),
     :pass(0, 1, 40),
     :pass(0, 2, 50),
@@ -120,15 +122,20 @@ test "earmarked money crosses only the transfers that lead to its purposes" {
     :spend(1, 1, 20),
     :spend(2, 2, 50),
   ]
-  expect crossings(rows, [0]) == "0>1=0.75"
-  expect crossings(rows, [1]) == "0>1=1"
-  expect crossings(rows, [3]) == "none"
+  expect crossings(entries, [0]) == "0>1=0.75"
+  expect crossings(entries, [1]) == "0>1=1"
+  expect crossings(entries, [3]) == "none"
 }
 
 test "a trip that circles back to the money's own fund doesn't count" {
-  rows: List<Row> = [:spend(0, 0, 50), :pass(0, 1, 50), :spend(1, 1, 25), :pass(1, 0, 25)]
-  expect crossings(rows, [0]) == ""
-  expect crossings(rows, [1]) == "0>1=1"
+  entries: List<BudgetEntry> = [
+    :spend(0, 0, 50),
+    :pass(0, 1, 50),
+    :spend(1, 1, 25),
+    :pass(1, 0, 25),
+  ]
+  expect crossings(entries, [0]) == ""
+  expect crossings(entries, [1]) == "0>1=1"
 }
 
 test "a circle among other funds counts every time" {
@@ -138,10 +145,10 @@ test "a circle among other funds counts every time" {
 }
 
 test "earmarked money leaves each fund just as it arrives, and starts from its own" (
-  rows: List<Row>,
+  entries: List<BudgetEntry>,
   purposes: List<fixtures.ServiceNumber>,
 ) {
-  budget = balanced_budget_of(rows)
+  budget = balanced_budget_of(entries)
   wanted = outlets(budget, fund_id(budget, 0)).filter(outlet => purposes.has(Int(outlet.service)))
   found = passage_to(budget, purposes.map(number => Int(number))) else {
     expect wanted.is_empty()

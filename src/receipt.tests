@@ -1,11 +1,11 @@
-import ./fixtures { AreaNumber, Levy, Row, RowAmount, area_id, region_of }
+import ./fixtures { AreaNumber, TaxingDistrict, BudgetEntry, EntryAmount, area_id, region_of }
 import ./money { Amount }
 
 // Returns the lines for a bill that pays each service exactly these amounts. Services 0 to 2 are
 // Safety, 3 and 4 are Culture, and 5 is Roads.
-fn lines_for(amounts: [RowAmount], threshold: Threshold) -> List<Text> {
-  rows = List.filled_by(amounts.size, n => Row.spend(0, n, amounts[n]))
-  region = region_of(rows, [Levy { areas: [0], fund: 0, flat: amounts.sum() }])
+fn lines_for(amounts: [EntryAmount], threshold: Threshold) -> List<Text> {
+  entries = List.filled_by(amounts.size, n => BudgetEntry.spend(0, n, amounts[n]))
+  region = region_of(entries, [TaxingDistrict { areas: [0], fund: 0, flat: amounts.sum() }])
   receipt = receipt_for(region.budget, bill.bill_for(region, area_id(region, 0), 0), threshold)
   receipt.lines.map(line => "{receipt.title_of(region.budget, line)} {line.amount()}")
 }
@@ -41,13 +41,13 @@ test "a threshold of 0 folds nothing" {
 test "a bill of nothing has no lines" { expect lines_for([], 1).is_empty() }
 
 test "a service is on one line, under a label that fits it, and is folded only if it's tiny" (
-  rows: List<Row>,
-  levies: List<Levy>,
+  entries: List<BudgetEntry>,
+  districts: List<TaxingDistrict>,
   area: AreaNumber,
   value: Amount,
   threshold: Threshold,
 ) {
-  region = region_of(rows, levies)
+  region = region_of(entries, districts)
   owed = bill.bill_for(region, area_id(region, area), value)
   receipt = receipt_for(region.budget, owed, threshold)
   for line in receipt.lines {

@@ -1,8 +1,10 @@
 import random
 import ./costs
-import ./counties { County, area_count, district_count, district_of, numbers, tax_count }
+import ./counties { County, Levy, area_count, district_count, district_of, numbers, tax_count }
 import ./data_files { DataFiles, small_county, town }
-import ./fixtures { AreaNumber, Levy, Row, RowAmount, fund_count, region_of, service_count }
+import ./fixtures {
+  AreaNumber, TaxingDistrict, BudgetEntry, EntryAmount, fund_count, region_of, service_count,
+}
 import ./money { Amount, Usd, dollars, percent, short_dollars }
 import ./region { Home }
 import ./sheet
@@ -49,8 +51,9 @@ test "a folded line names what's in it" {
 }
 
 test "a long folded line names its largest services, and counts the rest" {
-  rows: List<Row> = [6, 5, 4, 3, 2, 1].map(n => Row.spend(0, n - 1, RowAmount(Usd(n))))
-  region = generated_region(rows, [Levy { areas: [0], fund: 0, flat: 21 }], 0)
+  entries: List<BudgetEntry> =
+    [6, 5, 4, 3, 2, 1].map(n => BudgetEntry.spend(0, n - 1, EntryAmount(Usd(n))))
+  region = generated_region(entries, [TaxingDistrict { areas: [0], fund: 0, flat: 21 }], 0)
   expect page_at(site_of(region, 100), "receipts/area-0/home/index.html")
     .contains("Service 5, Service 4, Service 3, Service 2 and 2 more")
 }
@@ -341,25 +344,26 @@ test "names are shown as text, whatever is in them" {
   expect page_at(files, "index.html").contains("&lt;script&gt;Town")
 }
 
-fn generated_region(rows: [Row], levies: [Levy], value: Amount) -> Region {
-  Region { ..region_of(rows, levies), homes: [Home { name: "Home", value }] }
+fn generated_region(entries: [BudgetEntry], districts: [TaxingDistrict], value: Amount) -> Region {
+  Region { ..region_of(entries, districts), homes: [Home { name: "Home", value }] }
 }
 
 test "the amounts on a receipt add up, and it names just the districts that cover it" (
-  rows: List<Row>,
-  levies: List<Levy>,
+  entries: List<BudgetEntry>,
+  districts: List<TaxingDistrict>,
   value: Amount,
   area: AreaNumber,
   threshold: Threshold,
 ) {
-  region = generated_region(rows, levies, value)
+  region = generated_region(entries, districts, value)
   page = page_at(site_of(region, threshold), "receipts/area-{area}/home/index.html")
 
   var owed = Usd(0)
-  for at, levy in levies {
-    is_charged = levy.areas.has(area) and region.taxes.any(traced => traced.tax.name == "Tax {at}")
+  for at, district in districts {
+    is_charged =
+      district.areas.has(area) and region.taxes.any(traced => traced.tax.name == "Tax {at}")
     expect page.contains("District {at}:") == is_charged
-    if is_charged { owed += levy.flat + money.tax_on(value, levy.mills) }
+    if is_charged { owed += district.flat + money.tax_on(value, district.mills) }
   }
 
   for caption in ["What it buys", "Who charges it"] {
@@ -369,12 +373,12 @@ test "the amounts on a receipt add up, and it names just the districts that cove
 }
 
 test "each line links to a page whose amounts add up to it" (
-  rows: List<Row>,
-  levies: List<Levy>,
+  entries: List<BudgetEntry>,
+  districts: List<TaxingDistrict>,
   value: Amount,
   threshold: Threshold,
 ) {
-  files = site_of(generated_region(rows, levies, value), threshold)
+  files = site_of(generated_region(entries, districts, value), threshold)
   folder = "receipts/area-0/home"
   page = page_at(files, "{folder}/index.html")
   amounts = amounts_in(page, "What it buys")
@@ -386,8 +390,12 @@ test "each line links to a page whose amounts add up to it" (
   }
 }
 
-test "every link leads to a page of the site" (rows: List<Row>, levies: List<Levy>, value: Amount) {
-  files = site_of(generated_region(rows, levies, value))
+test "every link leads to a page of the site" (
+  entries: List<BudgetEntry>,
+  districts: List<TaxingDistrict>,
+  value: Amount,
+) {
+  files = site_of(generated_region(entries, districts, value))
   for path, contents in files {
     for link in between(contents.replace("'", "\""), "href=\"", "\"") {
       var target = path.split('/').list()
@@ -433,7 +441,7 @@ fn heading_of(page: Str) -> Text { between(page, "<h1>", "</h1>")[0] }
 fn tax_name(tax: Int) -> Text { "District {district_of(tax)}: Tax {tax}" }
 
 // Works a charge out from README.md's words, without the program's arithmetic.
-fn charge_of(levy: counties.Levy, value: Usd) -> Usd {
+fn charge_of(levy: Levy, value: Usd) -> Usd {
   billionths = i128(max(value.units - levy.exemption.units, 0)) * levy.mills.units
   levy.flat + Usd(0.01) * Int((billionths + 500_000_000) / 1_000_000_000)
 }
@@ -563,8 +571,8 @@ fn payments_on(page: Str, county: County, value: Usd) -> List<Paid> {
 
 test "a receipt's lines and their pages spend each tax once, and only on what it's for" (
   seed: u32,
-  area: counties.AreaNumber,
-  home: counties.HomeNumber,
+  area: counties.CountyArea,
+  home: counties.CountyHome,
   threshold: Threshold,
 ) {
   county = counties.generate(seed)
@@ -714,7 +722,7 @@ test "the pages count each grant once, only toward its purposes, and change no b
   // A bill that's large enough has a line for nearly every service.
   var county = counties.generate(seed)
   county.homes = [1_000_000_000_000]
-  county.taxes[0] = counties.Levy { fund: 0, mills: 1000, exemption: 0, flat: 0, earmark: [] }
+  county.taxes[0] = Levy { fund: 0, mills: 1000, exemption: 0, flat: 0, earmark: [] }
   revenues = List.filled_by(grants.size, n => {
     earmark = grants[n].services.map(service => "Service {service}").join(";")
     "Grant {n},Fund {grants[n].fund},{grants[n].amount},{earmark}"

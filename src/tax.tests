@@ -1,6 +1,6 @@
 import ./budget { Fund, Service, Spending, Transfer }
 import ./fixtures {
-  Row, ServiceNumber, balanced_budget_of, fund_id, fund_count, service_count, service_id,
+  BudgetEntry, ServiceNumber, balanced_budget_of, fund_id, fund_count, service_count, service_id,
 }
 import ./region { District, Region }
 
@@ -10,8 +10,8 @@ fn plain_tax(budget: Budget) -> Tax {
 }
 
 // Returns what each service gets of an amount that's paid into fund 0.
-fn divided(rows: [Row], purposes: List<ServiceNumber>?, amount: Usd) -> List<Usd>? {
-  budget = balanced_budget_of(rows)
+fn divided(entries: [BudgetEntry], purposes: List<ServiceNumber>?, amount: Usd) -> List<Usd>? {
+  budget = balanced_budget_of(entries)
   earmark = purposes.map(numbers => Earmark {
     purposes: [],
     services: numbers.map(number => service_id(budget, number)),
@@ -34,15 +34,15 @@ test "a cent that's left over goes to the service that lost the most" {
 }
 
 test "an earmarked tax passes by what it's not for, in its own fund and in later ones" {
-  rows: List<Row> = [
+  entries: List<BudgetEntry> = [
     :spend(0, 0, 70),
     :spend(0, 3, 10),
     :pass(0, 1, 20),
     :spend(1, 4, 25),
     :spend(1, 5, 75),
   ]
-  expect divided(rows, none, 300) == [210, 0, 0, 30, 15, 45]
-  expect divided(rows, [3, 4], 300) == [0, 0, 0, 200, 100, 0]
+  expect divided(entries, none, 300) == [210, 0, 0, 30, 15, 45]
+  expect divided(entries, [3, 4], 300) == [0, 0, 0, 200, 100, 0]
 }
 
 test "an earmarked tax that can't reach its purposes isn't sent anywhere else" {
@@ -86,19 +86,19 @@ test "an earmark down a chain of funds gets all of its tax, unless a float can't
 }
 
 type SmallAmount = Usd where 1 <= it <= 20
-type SmallRow = (fixtures.FundNumber, fixtures.FundNumber, SmallAmount)
+type SmallTransfer = (fixtures.FundNumber, fixtures.FundNumber, SmallAmount)
 
 // The model hands a dollar from fund to fund, round after round. Every fund spends something, so
 // almost nothing is left at the end.
 test "each service is within a cent of a simple model" (
   spending: [(ServiceNumber, SmallAmount); fund_count],
-  transfers: List<SmallRow>,
+  transfers: List<SmallTransfer>,
   purposes: List<ServiceNumber>?,
-  amount: fixtures.RowAmount,
+  amount: fixtures.EntryAmount,
 ) {
-  var rows = List.filled_by(fund_count, n => Row.spend(n, spending[n].0, spending[n].1))
-  for (from, to, passed) in transfers { rows.push(:pass(from, to, passed)) }
-  funds = balanced_budget_of(rows).funds
+  var entries = List.filled_by(fund_count, n => BudgetEntry.spend(n, spending[n].0, spending[n].1))
+  for (from, to, passed) in transfers { entries.push(:pass(from, to, passed)) }
+  funds = balanced_budget_of(entries).funds
 
   var held = List.filled(fund_count, 0.0), spent = List.filled(service_count, 0.0)
   held[0] = 1
@@ -114,7 +114,7 @@ test "each service is within a cent of a simple model" (
     if purposes is some(allowed) and not allowed.has(service) { spent[service] = 0 }
   }
 
-  parts = divided(rows, purposes, amount)
+  parts = divided(entries, purposes, amount)
   expect (parts is none) == (spent.sum() == 0)
   for service, part in parts else [] {
     expect (F64(part) - F64(amount) * spent[service] / spent.sum()).abs() < 0.01
