@@ -105,6 +105,23 @@ pub fn Levy.purposes(self) -> List<Text> {
   })
 }
 
+pub fn tax_name(tax: Int) -> Text { "District {district_of(tax)}: Tax {tax}" }
+
+// Works a charge out from README.md's words, without the program's arithmetic.
+pub fn charge_of(levy: Levy, value: Usd) -> Usd {
+  billionths = i128(max(value.units - levy.exemption.units, 0)) * levy.mills.units
+  levy.flat + Usd(0.01) * Int((billionths + 500_000_000) / 1_000_000_000)
+}
+
+// Returns the taxes that an area pays, a district at a time.
+pub fn taxes_in(county: County, area: Int) -> List<Int> {
+  numbers(tax_count).filter(tax => county.is_covered(area, district_of(tax))).sorted_by(district_of)
+}
+
+pub fn bill_in(county: County, area: Int, value: Usd) -> Usd {
+  taxes_in(county, area).sum(tax => charge_of(county.taxes[tax], value))
+}
+
 pub fn County.files(self) -> DataFiles { DataFiles(file => @text_of(file)) }
 
 fn County.text_of(self, file: Sheet) -> Text {

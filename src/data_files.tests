@@ -26,6 +26,18 @@ pub fn small_county() -> DataFiles {
   })
 }
 
+// The small county, with a grant and a levy that are tied, and a rent and a levy that aren't.
+pub fn tied_county() -> DataFiles {
+  small_county()
+    .with_text(:revenues, """
+      source,fund,amount,earmark,about
+      Rents,General,3,,
+      State <grant>,General,15,Books,For new <books>.
+      Fines,Library,5,Culture,
+      """)
+    .plus_column(:taxes, "raises", ["30", "40.02"])
+}
+
 // A town with one fund, area, district and home. It needs services, spending and taxes.
 pub fn town() -> DataFiles {
   DataFiles(file => match file {

@@ -3,7 +3,7 @@ import ./budget { Budget, Fund, FundId, Service, ServiceId, Spending, Transfer }
 import ./costs
 import ./folding { Threshold }
 import ./money { Amount, Mills, Usd }
-import ./region { Area, AreaId, District, DistrictId, Region }
+import ./region { Area, AreaId, District, DistrictId, Home, Region }
 import ./site
 import ./tax { Earmark, Tax }
 
@@ -100,6 +100,14 @@ pub fn region_of(entries: [BudgetEntry], districts: [TaxingDistrict]) -> Region 
 
   region.costs = costs.of_services(budget, [])
   region
+}
+
+pub fn region_with_home(
+  entries: [BudgetEntry],
+  districts: [TaxingDistrict],
+  value: Amount,
+) -> Region {
+  Region { ..region_of(entries, districts), homes: [Home { name: "Home", value }] }
 }
 
 // Passes `add` the path and the contents of each of the site's files.

@@ -1,40 +1,19 @@
 import random
-import ./costs
-import ./counties { County, Levy, area_count, district_count, district_of, numbers, tax_count }
-import ./data_files { DataFiles, small_county, town }
+import ./costs { Cost }
+import ./counties {
+  County, CountyArea, CountyHome, Levy, area_count, bill_in, charge_of, district_count, district_of,
+  numbers, tax_count, tax_name, taxes_in,
+}
+import ./data_files { DataFiles, small_county, tied_county, town }
 import ./fixtures {
-  AreaNumber, TaxingDistrict, BudgetEntry, EntryAmount, fund_count, region_of, service_count,
+  AreaNumber, BudgetEntry, EntryAmount, TaxingDistrict, fund_count, region_with_home, service_count,
 }
 import ./money { Amount, Usd, dollars, percent, short_dollars }
-import ./region { Home }
+import ./pages/reading {
+  amount_cells, amounts_in, between, heading_of, number_after, page_at, page_behind, parse_dollars,
+  rows_in, site_of, words_in,
+}
 import ./sheet
-
-// Returns each file of a region's site, by its path.
-fn site_of(region: Region, threshold: Threshold = 1) -> Map<Text, Text> {
-  var files = Map<Text, Text>()
-  fixtures.generate(region, "Receipts", threshold, (path, contents) => {
-    expect not files.has(path)
-    files[path] = contents
-  })
-
-  files
-}
-
-fn page_at(files: Map<Text, Text>, path: Str) -> Text { files.get(path) else panic("no {path}") }
-
-// Returns each piece of a text that's between these two marks.
-fn between(text: Str, opening: Str, closing: Str) -> List<Text> {
-  text.split_text(opening).list()[1..].map(piece => Text(piece.cut_text(closing).0))
-}
-
-// Returns the amounts in a page's table as a reader sees them. The last is the total.
-fn amounts_in(page: Str, caption: Str) -> List<Usd> {
-  dollars_in(between(page, "<caption>{caption}</caption>", "</table>")[0])
-}
-
-fn dollars_in(rows: Str) -> List<Usd> {
-  between(rows, "<td>$", "<").map(cell => Usd.read(cell.replace(",", "")) else panic("{cell}"))
-}
 
 test "a receipt shows what the bill buys, and who charges it" {
   page = page_at(site_of(small_county().load()), "receipts/town/house/index.html")
@@ -53,7 +32,7 @@ test "a folded line names what's in it" {
 test "a long folded line names its largest services, and counts the rest" {
   entries: List<BudgetEntry> =
     [6, 5, 4, 3, 2, 1].map(n => BudgetEntry.spend(0, n - 1, EntryAmount(Usd(n))))
-  region = generated_region(entries, [TaxingDistrict { areas: [0], fund: 0, flat: 21 }], 0)
+  region = region_with_home(entries, [TaxingDistrict { areas: [0], fund: 0, flat: 21 }], 0)
   expect page_at(site_of(region, 100), "receipts/area-0/home/index.html")
     .contains("Service 5, Service 4, Service 3, Service 2 and 2 more")
 }
@@ -159,8 +138,6 @@ fn routes_on(page: Str) -> List<Text> {
   between(page, "<li>", "</li>").map(route => words_in(route))
 }
 
-fn without_tags(html: Str) -> Text { between(html, ">", "<").join("") }
-
 test "a line's page shows each tax that pays for it, and the route that the money takes" {
   files = site_of(small_county().load())
   police = page_at(files, "receipts/town/house/line-police.html")
@@ -168,7 +145,8 @@ test "a line's page shows each tax that pays for it, and the route that the mone
   expect police.contains("75.0% of the $400.00") and police.contains("earmarked for: Safety")
 
   books = page_at(files, "receipts/town/house/line-books.html")
-  expect without_tags(books).contains("General → Library → Books")
+  expect routes_on(books) == ["General → Library → Books"]
+  expect books.contains("General</a> → <a") and books.contains("Library</a> → Books")
   expect not page_at(files, "receipts/farms/house/line-police.html").contains("City")
 }
 
@@ -214,18 +192,6 @@ test "a fund's page keeps what it spends apart from what it passes on" {
   library = page_at(files, "funds/library.html")
   expect amounts_in(library, "What it gets from other funds") == [20, 20]
   expect not library.contains("What it passes")
-}
-
-// The small county, with a grant and a levy that are tied, and a rent and a levy that aren't.
-fn tied_county() -> DataFiles {
-  small_county()
-    .with_text(:revenues, """
-      source,fund,amount,earmark,about
-      Rents,General,3,,
-      State <grant>,General,15,Books,For new <books>.
-      Fines,Library,5,Culture,
-      """)
-    .plus_column(:taxes, "raises", ["30", "40.02"])
 }
 
 test "a fund's page lists its revenues, and what its taxes raise" {
@@ -344,10 +310,6 @@ test "names are shown as text, whatever is in them" {
   expect page_at(files, "index.html").contains("&lt;script&gt;Town")
 }
 
-fn generated_region(entries: [BudgetEntry], districts: [TaxingDistrict], value: Amount) -> Region {
-  Region { ..region_of(entries, districts), homes: [Home { name: "Home", value }] }
-}
-
 test "the amounts on a receipt add up, and it names just the districts that cover it" (
   entries: List<BudgetEntry>,
   districts: List<TaxingDistrict>,
@@ -355,7 +317,7 @@ test "the amounts on a receipt add up, and it names just the districts that cove
   area: AreaNumber,
   threshold: Threshold,
 ) {
-  region = generated_region(entries, districts, value)
+  region = region_with_home(entries, districts, value)
   page = page_at(site_of(region, threshold), "receipts/area-{area}/home/index.html")
 
   var owed = Usd(0)
@@ -378,7 +340,7 @@ test "each line links to a page whose amounts add up to it" (
   value: Amount,
   threshold: Threshold,
 ) {
-  files = site_of(generated_region(entries, districts, value), threshold)
+  files = site_of(region_with_home(entries, districts, value), threshold)
   folder = "receipts/area-0/home"
   page = page_at(files, "{folder}/index.html")
   amounts = amounts_in(page, "What it buys")
@@ -386,7 +348,7 @@ test "each line links to a page whose amounts add up to it" (
   expect links.size == amounts.size - 1
   for at, link in links {
     explanation = page_at(files, "{folder}/line-{link}.html")
-    expect dollars_in(between(explanation, "<tbody>", "</tbody>").join("")).sum() == amounts[at]
+    expect amount_cells(between(explanation, "<tbody>", "</tbody>").join("")).sum() == amounts[at]
   }
 }
 
@@ -395,7 +357,7 @@ test "every link leads to a page of the site" (
   districts: List<TaxingDistrict>,
   value: Amount,
 ) {
-  files = site_of(generated_region(entries, districts, value))
+  files = site_of(region_with_home(entries, districts, value))
   for path, contents in files {
     for link in between(contents.replace("'", "\""), "href=\"", "\"") {
       var target = path.split('/').list()
@@ -411,48 +373,6 @@ test "every link leads to a page of the site" (
       expect files.has(target.join("/"))
     }
   }
-}
-
-// Returns the words of some HTML, with one space between each two.
-fn words_in(html: Str) -> Text {
-  text = between(">{html}<", ">", "<")
-    .join(" ")
-    .replace("&lt;", "<")
-    .replace("&gt;", ">")
-    .replace("&#39;", "'")
-  text.words().list().join(" ")
-}
-
-// Returns the words of each row in a page's table. The last row is the total.
-fn rows_in(page: Str, caption: Str) -> List<Text> {
-  between(page, "<caption>{caption}</caption>", "</table>")
-    .flat_map(rows => between(rows, "<tr>", "</tr>"))
-    .map(row => words_in(row))
-}
-
-// Returns the page that the first link in some HTML leads to. Links start from the site's top.
-fn page_behind(files: Map<Text, Text>, html: Str) -> Text {
-  link = between(html.replace("'", "\""), "href=\"", "\"")[0]
-  page_at(files, link.split('/').filter(step => step != "." and step != "..").join("/"))
-}
-
-fn heading_of(page: Str) -> Text { between(page, "<h1>", "</h1>")[0] }
-
-fn tax_name(tax: Int) -> Text { "District {district_of(tax)}: Tax {tax}" }
-
-// Works a charge out from README.md's words, without the program's arithmetic.
-fn charge_of(levy: Levy, value: Usd) -> Usd {
-  billionths = i128(max(value.units - levy.exemption.units, 0)) * levy.mills.units
-  levy.flat + Usd(0.01) * Int((billionths + 500_000_000) / 1_000_000_000)
-}
-
-// Returns the taxes that an area pays, a district at a time.
-fn taxes_in(county: County, area: Int) -> List<Int> {
-  numbers(tax_count).filter(tax => county.is_covered(area, district_of(tax))).sorted_by(district_of)
-}
-
-fn bill_in(county: County, area: Int, value: Usd) -> Usd {
-  taxes_in(county, area).sum(tax => charge_of(county.taxes[tax], value))
 }
 
 test "the front page has each area's own districts and bills, and links to its receipts" (
@@ -497,18 +417,14 @@ test "a charge's working has the value that's left after the exemption" {
   ]
 }
 
-fn dollars_of(word: Str) -> Usd {
-  Usd.read(word.trim_prefix("$").replace(",", "")) else panic("{word} isn't an amount")
-}
-
 // Does what a resident would with a working such as "2 mills on $5,000, plus $3 for each home".
 fn repeat_working(words: [Str]) -> Usd {
   var charge = Usd(0)
   for at, word in words {
-    if word == "for" { charge += dollars_of(words[at - 1]) }
+    if word == "for" { charge += parse_dollars(words[at - 1]) }
     if word == "on" {
       mills = money.parse_mills(words[at - 2]) else panic("a rate comes first")
-      charge += money.tax_on(Amount(dollars_of(words[at + 1])), mills)
+      charge += money.tax_on(Amount(parse_dollars(words[at + 1])), mills)
     }
   }
 
@@ -540,10 +456,6 @@ test "a receipt has just its area's taxes, and repeating each working gives that
 // A row of a line's page: what one tax pays for one service.
 data Paid { tax: Int, service: Int, amount: Usd }
 
-fn number_after(text: Str, word: Str) -> Int {
-  text.split_text("{word} ").list()[1].first_bytes(1).to_int() else panic("no {word} in {text}")
-}
-
 // Reads a line's page, and checks its totals and its percentages on the way.
 fn payments_on(page: Str, county: County, value: Usd) -> List<Paid> {
   headings = between(page, "<h2>", "</h2>")
@@ -554,7 +466,7 @@ fn payments_on(page: Str, county: County, value: Usd) -> List<Paid> {
   var found = List<Paid>()
   for at, table_html in tables {
     service = number_after(services[at], "Service")
-    var amounts = dollars_in(table_html)
+    var amounts = amount_cells(table_html)
     total = amounts.pop()
     expect total == amounts.sum()
     for position, amount in amounts {
@@ -571,8 +483,8 @@ fn payments_on(page: Str, county: County, value: Usd) -> List<Paid> {
 
 test "a receipt's lines and their pages spend each tax once, and only on what it's for" (
   seed: u32,
-  area: counties.CountyArea,
-  home: counties.CountyHome,
+  area: CountyArea,
+  home: CountyHome,
   threshold: Threshold,
 ) {
   county = counties.generate(seed)
@@ -741,13 +653,13 @@ test "the pages count each grant once, only toward its purposes, and change no b
     var by_source = Usd(0)
     for row in rows_in(page, "Tied money in its budget").filter(row => row.starts_with("Grant")) {
       expect grants[number_after(row, "Grant")].services.has(service)
-      by_source += dollars_of(row.cut_last(' ').1 else panic("a row ends with its amount"))
+      by_source += parse_dollars(row.cut_last(' ').1 else panic("a row ends with its amount"))
     }
 
     by_fund = numbers(fund_count)
       .flat_map(fund => rows_in(page_at(files, "funds/fund-{fund}.html"), "What it spends"))
       .filter(row => row.starts_with("Service {service} ") and row.contains(" tied"))
-      .sum(row => dollars_of(row.words().list()[2]))
+      .sum(row => parse_dollars(row.words().list()[2]))
     expect by_fund == by_source
     all_tied += by_source
   }
@@ -781,7 +693,7 @@ test "an area's pages name no district that doesn't cover it, and still count al
 }
 
 // Returns what an area's residents should read of a service's tied money, if it's all from taxes.
-fn tied_rows(county: County, area: Int, cost: costs.Cost) -> List<Text> {
+fn tied_rows(county: County, area: Int, cost: Cost) -> List<Text> {
   var rows = List<Text>(), elsewhere = Usd(0)
   for entry in cost.by_source.entry_list().sorted_by(entry => -entry.value) {
     :tax(id) = entry.key else panic("there are no revenues")
