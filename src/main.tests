@@ -7,6 +7,7 @@ import server/scenarios {
 import system { FakeDisk }
 import ./data_files { DataFiles, small_county, town }
 import ./fixtures
+import ./pages/reading { amounts_in, between }
 
 // Runs a test's commands on a machine that has these files in the folder "data". It leaves out
 // revenues.csv if that has no rows.
@@ -29,13 +30,14 @@ fn with_small_county(scene: fn()) {
   })
 }
 
-fn with_small_town(scene: fn()) {
-  files = town()
+fn small_town() -> DataFiles {
+  town()
     .with_rows(:services, "Police,Safety\nLibraries,Culture")
     .with_rows(:spending, "General,Police,8000\nGeneral,Libraries,2000")
     .with_rows(:taxes, "Town,General levy,8,General,,")
-  with_data(files, scene)
 }
+
+fn with_small_town(scene: fn()) { with_data(small_town(), scene) }
 
 // A town whose General fund passes $400 to a Leisure fund, which also has $200 of pool fees.
 fn leisure_town() -> DataFiles {
@@ -111,6 +113,25 @@ test "check prints a bill for each home in each area" with scenarios {
   })
 }
 
+test "check works out exemptions and flat amounts, however the names are spelled" with scenarios {
+  files = small_town()
+    .with_rows(:areas, "Center\nHills")
+    .with_rows(:districts, "County,*\nCity,center\nFire District,HILLS")
+    .with_text(:taxes, """
+      district,tax,mills,fund,earmark,exemption,flat
+      County,General levy,3.85,General,,25000,
+      City,General levy,4.125,General,,,85
+      fire  district,Parcel fee,,General,Safety,,120.50
+      """)
+    .with_rows(:homes, "House,\"$285,000\"\nShed,1000")
+  with_data(files, () => {
+    expect run_command("check data") == CommandResult {
+      stdout: "Center, House: $2,261.63\nCenter, Shed: $89.13\n"
+        + "Hills, House: $1,121.50\nHills, Shed: $120.50\n",
+    }
+  })
+}
+
 test "a missing file or a wrong command exits with 2" with scenarios {
   with_small_county(() => {
     remove_file("data/transfers.csv")
@@ -148,6 +169,46 @@ test "build writes the site, with the title and the folding that are asked for" 
     expect run_command("build data site --title Alder --fold-below 25").exit_code == 0
     expect town_receipt().contains("Alder") and town_receipt().contains("Everything else")
     expect run_command("build data site --fold-below 101").exit_code == 2
+  })
+}
+
+fn line_titles(receipt: Str) -> List<Text> {
+  between(receipt, "/line-", "</a>").map(link => Text(link.cut('>').1 else panic("{link}")))
+}
+
+test "build folds what's under 1% of a bill, and a build that folds nothing replaces those pages"
+    with scenarios {
+  files = town()
+    .with_rows(:services, "Police,Safety\nFire,Safety\nAnimal control,Safety\nParks,Culture")
+    .plus_rows(:services, "Murals,Culture\nSigns,Roads\nElections,Government")
+    .with_rows(:spending, """
+      General,Police,9000
+      General,Fire,60
+      General,Animal control,50
+      General,Parks,720
+      General,Murals,40
+      General,Signs,100
+      General,Elections,30
+      """)
+    .with_rows(:taxes, "Town,General levy,8,General,,")
+  with_data(files, () => {
+    expect_built("1 receipt, in 11 files")
+    folded = read_file("site/receipts/center/house/index.html") else ""
+    expect line_titles(folded)
+      == ["Police", "Parks", "Safety: smaller items", "Signs", "Everything else"]
+    expect amounts_in(folded, "What it buys") == [720, 57.60, 8.80, 8, 5.60, 800]
+    expect read_file("site/receipts/center/house/line-everything-else.html") is not none
+
+    expect run_command("build data site --fold-below 0")
+      == CommandResult { stdout: "Wrote 1 receipt, in 13 files.\n" }
+    expect line_titles(read_file("site/receipts/center/house/index.html") else "")
+      == ["Police", "Parks", "Signs", "Fire", "Animal control", "Murals", "Elections"]
+    expect read_file("site/receipts/center/house/line-everything-else.html") is none
+
+    refusal = run_command("build data site --fold-below 100.01")
+    expect refusal.exit_code == 2
+      and refusal.stdout == ""
+      and refusal.stderr.contains("--fold-below")
   })
 }
 
@@ -279,6 +340,25 @@ test "tied sources take turns, the narrowest first and then revenues before taxe
     """))
 }
 
+test "costs follows each tax round a circle of transfers" with scenarios {
+  files = town()
+    .with_rows(:services, "Police,Safety\nParks,Culture\nLibraries,Culture\nPool,Culture")
+    .with_rows(:funds, "General\nLeisure")
+    .with_rows(:spending, "General,Police,600\nGeneral,Parks,100")
+    .plus_rows(:spending, "Leisure,Libraries,300\nLeisure,Pool,100")
+    .with_rows(:transfers, "General,Leisure,300\nLeisure,General,200")
+    .with_rows(:taxes, "Town,General levy,8,General,,\nTown,Culture levy,1,General,Culture,")
+  with_data(files, () => expect_costs("""
+    Police: $600.00 spent, $0.00 tied, $600.00 left
+    Parks: $100.00 spent, $0.00 tied, $100.00 left
+    Libraries: $300.00 spent, $0.00 tied, $300.00 left
+    Pool: $100.00 spent, $0.00 tied, $100.00 left
+    Total: $1,100.00 spent, $0.00 tied, $1,100.00 left
+    Town: General levy: Police $66.67; Parks $11.11; Libraries $16.67; Pool $5.55
+    Town: Culture levy: Parks $33.33; Libraries $50.00; Pool $16.67
+    """))
+}
+
 test "tied money doesn't come off a circle back to its own fund" with scenarios {
   files = town()
     .with_rows(:services, "Courts,Safety\nPolice,Safety\nVehicle upkeep,Roads")
@@ -322,6 +402,27 @@ test "a fund that gets more than it pays out is refused by name" with scenarios 
     .plus_rows(:revenues, "Rents,Leisure,100.01,")
     .plus_rows(:taxes, "Town,Culture levy,1,Leisure,,300")
   with_data(files, () => expect_refusal(`taxes.csv: "Leisure" gets $0.01 more`))
+}
+
+test "a fund that's passed more than it pays out is refused by name" with scenarios {
+  files = small_town()
+    .plus_rows(:funds, "Library")
+    .with_rows(:spending, "General,Police,8000\nLibrary,Libraries,2000")
+    .with_rows(:transfers, "General,Library,2000.01")
+  with_data(files, () => expect_refusal(`transfers.csv: "Library" is passed $0.01 more`))
+}
+
+test "a grant whose overdrafts make a whole cent is refused with its file and line" with scenarios {
+  files = small_town()
+    .with_rows(:services, "Police,Safety\nDance,Arts\nMusic,Arts\nMurals,Arts")
+    .with_rows(:spending, "General,Police,8000\nGeneral,Dance,1\nGeneral,Music,1\nGeneral,Murals,1")
+    .with_rows(:revenues, "Arts grant,General,3.01,Arts")
+  with_data(files, () => expect_refusal("revenues.csv:2: this would overdraw its purposes"))
+}
+
+test "an area that a list would take for two others is refused" with scenarios {
+  files = small_town().with_rows(:areas, "North\nSouth\nNorth; South")
+  with_data(files, () => expect_refusal(`areas.csv: "North; South" would be taken for several`))
 }
 
 test "costs leaves out a service that gets no cent of a tax's $100" with scenarios {
