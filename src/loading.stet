@@ -1,8 +1,8 @@
-// Turns the volunteers' files into a Region, or says what's wrong with them.
+// Turns the volunteers' files into a Region a row at a time, or says what's wrong with them.
 import ./budget { Budget, Fund, FundId, Service, ServiceId, Spending, Transfer }
 import ./costs
+import ./file_checks
 import ./meaning { has_districts, has_taxes }
-import ./money { Usd, dollars }
 import ./region { Area, AreaId, District, DistrictId, Home, Region, Revenue, RevenueId, TaxId }
 import ./sheet { Names, Problem, Row, Sheet }
 import ./tax { Earmark, Tax }
@@ -102,7 +102,7 @@ fn Loader.add_rows(edit self, file: Sheet, rows: [Row]) {
   }
 
   claim if succeeds {
-    any Loader.problems_after(_, _) returned messages { messages.is_empty() }
+    any file_checks.problems_after(_, _) returned messages { messages.is_empty() }
   }
 
   var problems = List<Problem>()
@@ -122,7 +122,7 @@ fn Loader.add_rows(edit self, file: Sheet, rows: [Row]) {
   }
 
   if problems.is_empty() {
-    problems = @problems_after(file).map(message => file.problem(message))
+    problems = file_checks.problems_after(file, @region).map(message => file.problem(message))
   }
 
   if not problems.is_empty() { fail Invalid { problems } }
@@ -347,103 +347,4 @@ fn Loader.services_for(self, row: Row, purpose: Str) -> List<ServiceId> {
   }
 
   members
-}
-
-// Returns the mistakes that only show once all of a file has been read.
-fn Loader.problems_after(self, file: Sheet) -> List<Text> {
-  match file {
-    :services => ambiguous(
-      @region.budget.services.flat_map(service => [service.name, service.group]),
-      star_means_all: false,
-    )
-    :funds => []
-    :areas => ambiguous(@region.areas.map(area => area.name), star_means_all: true)
-    :spending => excess(@region.budget.funds.flat_map(fund => fund.spending.map(s => s.amount)))
-    :transfers => {
-      too_much = excess(@region.budget.funds.flat_map(fund => fund.transfers.map(t => t.amount)))
-      if too_much.is_empty() { gaps_in(@region.budget) } else { too_much }
-    }
-    :revenues => overfunded(@region)
-    :districts => uncovered_areas(@region)
-    :taxes => districts_without_taxes(@region) + overfunded(@region)
-    :homes => @region.homes
-      .filter(home => is_too_much(@region.taxes.map(traced => traced.tax.charge_on(home.value))))
-      .map(home => "the taxes on \"{home.name}\" add up to more than {dollars(max_total)}")
-  }
-}
-
-// Keeping each total under this lets later code add amounts up without overflow.
-const max_total: Usd = 1_000_000_000_000_000
-
-fn is_too_much(amounts: [Usd]) -> Bool {
-  amounts.sum(amount => i128(amount.units)) > max_total.units
-}
-
-fn excess(amounts: [Usd]) -> List<Text> {
-  if is_too_much(amounts) { ["the amounts add up to more than {dollars(max_total)}"] } else { [] }
-}
-
-const advice_on_savings =
-  "If it saves that, add it to spending.csv as a service such as \"Reserves\""
-
-fn gaps_in(budget: Budget) -> List<Text> {
-  budget.gaps().map(
-    gap => "\"{budget.funds[gap.fund].name}\" is passed {dollars(gap.missing)} more than it pays out. "
-      + advice_on_savings
-  )
-}
-
-// Reports each fund whose incoming transfers, revenues and `raises` exceed what it pays out.
-fn overfunded(region: Region) -> List<Text> {
-  var cents = region.budget.received().items.map(amount => i128(amount.units))
-  for revenue in region.revenues { cents[Int(revenue.fund)] += revenue.amount.units }
-  for traced in region.taxes {
-    if traced.tax.raises is some(amount) { cents[Int(traced.tax.fund)] += amount.units }
-  }
-
-  var messages = List<Text>()
-  for at, fund in region.budget.funds {
-    over = cents[at] - fund.paid_out().units
-    if over <= 0 { continue }
-    how_much = if over > max_total.units { "far" } else { dollars(Usd.units(Int(over))) }
-    messages.push(
-      "\"{fund.name}\" gets {how_much} more from transfers, revenues and taxes than it pays out. "
-        + advice_on_savings
-    )
-  }
-
-  messages
-}
-
-// A list that was meant to have the name "North; South" would be read as "North" and "South". If
-// those are names too, nothing else would show the mistake.
-fn ambiguous(names: [Text], star_means_all: Bool) -> List<Text> {
-  keys = Set.of(names.map(name => sheet.key_of(name)))
-  Set.of(names)
-    .filter(name => if name.has(';') {
-      name.split(';').all(part => keys.has(sheet.key_of(part)))
-    } else {
-      star_means_all and sheet.key_of(name) == "*"
-    })
-    .map(name => "\"{name}\" would be taken for several names. Rename it")
-}
-
-fn uncovered_areas(region: Region) -> List<Text> {
-  covered = Set.of(region.districts.flat_map(district => district.areas))
-  var messages = List<Text>()
-  for id: AreaId, area in region.areas {
-    if not covered.has(id) { messages.push("no district covers \"{area.name}\"") }
-  }
-
-  messages
-}
-
-fn districts_without_taxes(region: Region) -> List<Text> {
-  taxing = Set.of(region.taxes.map(traced => traced.tax.district))
-  var messages = List<Text>()
-  for id: DistrictId, district in region.districts {
-    if not taxing.has(id) { messages.push("\"{district.name}\" has no tax") }
-  }
-
-  messages
 }
