@@ -63,16 +63,19 @@ pub fn Budget.received(self) -> SideTable<FundId, Usd> {
   received
 }
 
-// A fund that gets more from other funds than it pays out, so that part of the money can't be
-// followed.
-pub data Gap { fund: FundId, missing: Usd }
+// A fund that gets more than it pays out, so that part of the money can't be followed. Revenues
+// have no limit on their total, so the difference may be too large for a Usd.
+pub data Gap { fund: FundId, cents: i128 }
 
-pub fn Budget.gaps(self) -> List<Gap> {
-  received = @received()
+// Counts what each fund gets from the others, and any other income that's given.
+pub fn Budget.gaps(self, other_income: [(FundId, Amount)] = []) -> List<Gap> {
+  var income = @received().items.map(amount => i128(amount.units))
+  for (fund, amount) in other_income { income[Int(fund)] += amount.units }
+
   var gaps = List<Gap>()
   for id: FundId, fund in @funds {
-    missing = received[id] - fund.paid_out()
-    if missing > 0 { gaps.push(Gap { fund: id, missing }) }
+    cents = income[Int(id)] - fund.paid_out().units
+    if cents > 0 { gaps.push(Gap { fund: id, cents }) }
   }
 
   gaps

@@ -1,11 +1,9 @@
 // Finds the mistakes that only show once all of a file has been read.
-import ./budget { Budget }
 import ./money { Usd, dollars }
 import ./region { AreaId, DistrictId, Region }
 import ./sheet { Sheet }
 
-// Takes the region as it is just after `file` has been read, and returns what's wrong with that
-// file.
+// Returns what's wrong with a file, given the region as it is just after that file's last row.
 pub fn problems_after(file: Sheet, region: Region) -> List<Text> {
   match file {
     :services => names_taken_for_lists(
@@ -19,11 +17,11 @@ pub fn problems_after(file: Sheet, region: Region) -> List<Text> {
     :transfers => {
       too_much =
         total_over_limit(region.budget.funds.flat_map(fund => fund.transfers.map(t => t.amount)))
-      if too_much.is_empty() { gaps_in(region.budget) } else { too_much }
+      if too_much.is_empty() { overfunded(file, region) } else { too_much }
     }
-    :revenues => overfunded(region)
+    :revenues => overfunded(file, region)
     :districts => uncovered_areas(region)
-    :taxes => districts_without_taxes(region) + overfunded(region)
+    :taxes => districts_without_taxes(region) + overfunded(file, region)
     :homes => overtaxed_homes(region)
   }
 }
@@ -45,36 +43,20 @@ fn overtaxed_homes(region: Region) -> List<Text> {
     .map(home => "the taxes on \"{home.name}\" add up to more than {dollars(max_total)}")
 }
 
-const advice_on_savings =
-  "If it saves that, add it to spending.csv as a service such as \"Reserves\""
+// A fund can't get more than it pays out. That's judged after each file that adds to its income, so
+// at transfers.csv there are no revenues or taxes yet.
+fn overfunded(file: Sheet, region: Region) -> List<Text> {
+  region.budget.gaps(region.income()).map(gap => {
+    how_much = if gap.cents > max_total.units { "far" } else { dollars(Usd.units(Int(gap.cents))) }
+    gets = if file is :transfers {
+      "is passed {how_much} more"
+    } else {
+      "gets {how_much} more from transfers, revenues and taxes"
+    }
 
-fn gaps_in(budget: Budget) -> List<Text> {
-  budget.gaps().map(
-    gap => "\"{budget.funds[gap.fund].name}\" is passed {dollars(gap.missing)} more than it pays out. "
-      + advice_on_savings
-  )
-}
-
-// Reports each fund whose incoming transfers, revenues and `raises` exceed what it pays out.
-fn overfunded(region: Region) -> List<Text> {
-  var cents = region.budget.received().items.map(amount => i128(amount.units))
-  for revenue in region.revenues { cents[Int(revenue.fund)] += revenue.amount.units }
-  for traced in region.taxes {
-    if traced.tax.raises is some(amount) { cents[Int(traced.tax.fund)] += amount.units }
-  }
-
-  var messages = List<Text>()
-  for at, fund in region.budget.funds {
-    over = cents[at] - fund.paid_out().units
-    if over <= 0 { continue }
-    how_much = if over > max_total.units { "far" } else { dollars(Usd.units(Int(over))) }
-    messages.push(
-      "\"{fund.name}\" gets {how_much} more from transfers, revenues and taxes than it pays out. "
-        + advice_on_savings
-    )
-  }
-
-  messages
+    "\"{region.budget.funds[gap.fund].name}\" {gets} than it pays out. "
+      + "If it saves that, add it to spending.csv as a service such as \"Reserves\""
+  })
 }
 
 // A list that was meant to have the name "North; South" would be read as "North" and "South". If

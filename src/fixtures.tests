@@ -57,7 +57,8 @@ pub fn balanced_budget_of(entries: [BudgetEntry]) -> Budget {
   var budget = budget_of(entries)
   for gap in budget.gaps() {
     service = service_id(budget, Int(gap.fund))
-    budget.funds[gap.fund].spending.push(Spending { service, amount: Amount(gap.missing) })
+    amount = Amount(Usd.units(Int(gap.cents)))
+    budget.funds[gap.fund].spending.push(Spending { service, amount })
   }
 
   budget

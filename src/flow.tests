@@ -76,7 +76,7 @@ test "a route has as few transfers as it can" {
 
 test "a fund that pays out less than it's passed has a gap" {
   budget = budget_of([:pass(0, 1, 10), :spend(1, 0, 4), :pass(1, 2, 5), :spend(2, 0, 5)])
-  expect budget.gaps() == [Gap { fund: fund_id(budget, 1), missing: 1 }]
+  expect budget.gaps() == [Gap { fund: fund_id(budget, 1), cents: 100 }]
   expect budget.spent() == 9
 }
 

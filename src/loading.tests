@@ -5,7 +5,7 @@ import ./bill
 import ./counties { district_of, group_of, numbers }
 import ./data_files { DataFiles, small_county }
 import ./fixtures
-import ./money
+import ./money { Usd }
 
 fn problems_with(file: Sheet, rows: Str) -> Text { small_county().plus_rows(file, rows).problems() }
 
@@ -87,9 +87,9 @@ test "a budget is loaded as it was entered, with each transfer once" (seed: u32)
     == numbers(fixtures.service_count).map(n => "Group {group_of(n)}")
   expect budget.funds.size == county.spending.size
   for n, fund in budget.funds {
-    expect fund.spending.map(item => (Int(item.service), money.Usd(item.amount)))
+    expect fund.spending.map(item => (Int(item.service), Usd(item.amount)))
       == numbers(fixtures.service_count).map(service => (service, county.spending[n][service]))
-    expect fund.transfers.map(transfer => (Int(transfer.to), money.Usd(transfer.amount)))
+    expect fund.transfers.map(transfer => (Int(transfer.to), Usd(transfer.amount)))
       == numbers(fixtures.fund_count).filter_map(to => (to, try county.passed(n, to)))
   }
 }
@@ -218,9 +218,8 @@ test "revenues, and what taxes raise, are loaded as they were entered" {
     .plus_rows(:revenues, "Fines,library,$1.50,culture\nFines,General,2,\n")
     .plus_column(:taxes, "raises", ["", "0"])
     .load()
-  expect region.revenues.map(
-    revenue => (revenue.name, Int(revenue.fund), money.Usd(revenue.amount))
-  ) == [("Fines", 1, 1.50), ("Fines", 0, 2)]
+  expect region.revenues.map(revenue => (revenue.name, Int(revenue.fund), Usd(revenue.amount)))
+    == [("Fines", 1, 1.50), ("Fines", 0, 2)]
   expect region.revenues[0].earmark is some(earmark) and earmark.services.map(id => Int(id)) == [2]
   expect region.revenues[1].earmark is none
   expect region.taxes[0].tax.raises is none and region.taxes[1].tax.raises == 0

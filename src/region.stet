@@ -35,3 +35,9 @@ pub data Region {
 pub fn Region.full_name(self, levied: Tax) -> Text {
   "{@districts[levied.district].name}: {levied.name}"
 }
+
+// Returns each revenue and each `raises`, with the fund that it's paid into.
+pub fn Region.income(self) -> List<(FundId, Amount)> {
+  @revenues.map(revenue => (revenue.fund, revenue.amount))
+    + @taxes.filter_map(traced => (traced.tax.fund, try traced.tax.raises))
+}
