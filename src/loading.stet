@@ -208,7 +208,7 @@ fn Loader.add_revenue(edit self, row: Row) {
     name: row.required("source"),
     fund,
     amount: row.amount("amount"),
-    earmark: if row.has("earmark") { @earmark_in(row) } else { none },
+    earmark: row.optional("earmark", (_, _) => @earmark_in(row)),
     about: row.text_or_blank("about"),
   })
 
@@ -273,14 +273,17 @@ fn Loader.add_tax(edit self, row: Row) {
     name: row.required("tax"),
     district: DistrictId.at(@region.districts, district),
     fund: @fund_in(row, "fund"),
-    mills: if row.has("mills") { row.mills("mills") } else { 0 },
-    exemption: if row.has("exemption") { row.amount("exemption") } else { 0 },
-    flat: if row.has("flat") { row.amount("flat") } else { 0 },
-    earmark: if row.has("earmark") { @earmark_in(row) } else { none },
-    raises: if row.has("raises") { row.amount("raises") } else { none },
+    mills: row.optional("mills", Row.mills) else 0,
+    exemption: row.optional("exemption", Row.amount) else 0,
+    flat: row.optional("flat", Row.amount) else 0,
+    earmark: row.optional("earmark", (_, _) => @earmark_in(row)),
+    raises: row.optional("raises", Row.amount),
     about: row.text_or_blank("about"),
   }
 
+  // The tax is followed through the whole budget here, so that one that's never spent is refused
+  // with this file's other bad rows, and `is_mixed` is about all that its fund pays for. If there's
+  // any tied money, `tied.take_off` later follows it again through what's left.
   traced = tax.trace_tax(@region.budget, levied) else {
     what = if levied.earmark is none { "any service" } else { "what this tax is earmarked for" }
     fail row.problem("nothing in \"{row.required("fund")}\" ends up being spent on {what}")

@@ -88,6 +88,11 @@ pub fn Row.required(self, column: Str) -> Text {
   @cells.get(column) else fail @problem("\"{column}\" is blank")
 }
 
+// Returns none if a cell is blank, and otherwise what `read_cell` makes of it.
+pub fn Row.optional<T>(self, column: Str, read_cell: fn(Row, Str) -> T fails Problem) -> T? {
+  if @has(column) { read_cell(self, column) } else { none }
+}
+
 // Reads a cell of names with semicolons between them.
 pub fn Row.names(self, column: Str) -> List<Text> {
   claim if succeeds {
