@@ -1,4 +1,4 @@
-// Decides which pages there are, and where each one goes.
+// Decides which pages there are, and makes them. pages/layout.stet says where each one goes.
 import ./bill
 import ./budget { FundId }
 import ./folding { Threshold }
@@ -40,8 +40,8 @@ pub fn Generator.new(region: Region, title: Str, threshold: Threshold) -> Genera
 pub fn Generator.generate<E>(self, part: Part, add: fn(Str, Str) fails E) {
   match part {
     :front => {
-      add("style.css", stylesheet)
-      add("index.html", front.index_page(@site).text())
+      add(layout.stylesheet_path, stylesheet)
+      add(layout.front_path, front.index_page(@site).text())
       add(layout.method_path, method_page.render(@site).text())
     }
     :tax(id) => add(@site.tax_path(id), tax_page.render(@site, id).text())
@@ -56,7 +56,7 @@ pub fn Generator.generate<E>(self, part: Part, add: fn(Str, Str) fails E) {
       }
 
       add(@site.receipt_path(area, home), receipt_page.render(@site, sample).text())
-      for at, path in sample.line_paths(@site) {
+      for at, path in @site.line_paths(area, home, sample.receipt) {
         add(path, line_page.render(@site, @trails, sample, sample.receipt.lines[at]).text())
       }
     }

@@ -3,6 +3,7 @@ import markup
 import ../budget { FundId }
 import ../folding { Threshold }
 import ../money { Usd, dollars }
+import ../receipt { Receipt }
 import ../region { AreaId, HomeId, Region, TaxId }
 import ../slugs
 
@@ -28,34 +29,37 @@ pub fn Site.new(region: Region, title: Str, threshold: Threshold) -> Site {
   }
 }
 
-// Where a page is. Links are relative, so the site works from a disk, or under any address.
-pub type Level = top | topic | receipt
-
-fn Level.href(self, path: Str) -> Href {
-  match self {
-    :top => Href.append_path("./", path)
-    :topic => Href.append_path("./../", path)
-    :receipt => Href.append_path("./../../../", path)
-  }
+// How deep a page is. Links are relative, so the site works from a disk, or under any address.
+pub table Level | way_to_top: Literal {
+  top           | "."
+  topic         | ".."
+  receipt       | "../../.."
 }
 
-table Level.stylesheet(self) -> Html {
-  :top     => "<link rel='stylesheet' href='./style.css'>"
-  :topic   => "<link rel='stylesheet' href='../style.css'>"
-  :receipt => "<link rel='stylesheet' href='../../../style.css'>"
+// Returns a link from a page at this level to one of the paths below. Those are made of slugs, so
+// nothing in them needs escaping.
+pub fn Level.link(self, path: Str, words: Str) -> Html {
+  href = if self is :top { "./{path}" } else { "./{@way_to_top}/{path}" }
+  "<a href='{href}'>{words}</a>"
 }
 
-// Returns a link from a page at this level to a path in the site.
-pub fn Level.link(self, path: Str, words: Str) -> Html { "<a href='{@href(path)}'>{words}</a>" }
-
+pub const front_path = "index.html"
 pub const method_path = "how-it-works.html"
+pub const stylesheet_path: Literal = "style.css"
 
-pub fn Site.receipt_folder(self, area: AreaId, home: HomeId) -> Text {
+fn Site.receipt_folder(self, area: AreaId, home: HomeId) -> Text {
   "receipts/{@area_slugs[Int(area)]}/{@home_slugs[Int(home)]}"
 }
 
 pub fn Site.receipt_path(self, area: AreaId, home: HomeId) -> Text {
   "{@receipt_folder(area, home)}/index.html"
+}
+
+// Returns the path of the page that explains each of a receipt's lines.
+pub fn Site.line_paths(self, area: AreaId, home: HomeId, receipt: Receipt) -> List<Text> {
+  folder = @receipt_folder(area, home)
+  titles = receipt.lines.map(line => receipt.title_of(@region.budget, line))
+  slugs.for_names(titles).map(slug => "{folder}/line-{slug}.html")
 }
 
 pub fn Site.tax_path(self, id: TaxId) -> Text { "taxes/{@tax_slugs[Int(id)]}.html" }
@@ -78,10 +82,10 @@ pub fn Site.page(self, level: Level, heading: Str, body: Html) -> Html {
     <meta charset="utf-8">
     <meta name="viewport" content="width=device-width, initial-scale=1">
     <title>{heading} – {@title}</title>
-    {level.stylesheet()}
+    <link rel='stylesheet' href='{level.way_to_top}/{stylesheet_path}'>
     </head>
     <body>
-    <nav>{level.link("index.html", @title)} {level.link(method_path, "How it works")}</nav>
+    <nav>{level.link(front_path, @title)} {level.link(method_path, "How it works")}</nav>
     <main>
     <h1>{heading}</h1>
     {body}

@@ -4,7 +4,6 @@ import ../bill { Charge }
 import ../money { Amount, dollars, percent, short_dollars }
 import ../receipt { Line, Receipt }
 import ../region { AreaId, HomeId }
-import ../slugs
 import ../tax { Tax }
 import ./layout { Level, Site, amount_row, amount_table, aside, share_row }
 
@@ -14,16 +13,10 @@ pub fn Sample.name(self, site: Site) -> Text {
   "{site.region.homes[@home].name} in {site.region.areas[@area].name}"
 }
 
-// Returns the path of the page that explains each line.
-pub fn Sample.line_paths(self, site: Site) -> List<Text> {
-  titles = @receipt.lines.map(line => @receipt.title_of(site.region.budget, line))
-  slugs.for_names(titles).map(slug => "{site.receipt_folder(@area, @home)}/line-{slug}.html")
-}
-
 pub fn render(site: Site, sample: Sample) -> Html {
   value = site.region.homes[sample.home].value
   total = sample.receipt.bill.total()
-  paths = sample.line_paths(site)
+  paths = site.line_paths(sample.area, sample.home, sample.receipt)
   lines =
     List.filled_by(paths.size, at => line_row(site, sample, sample.receipt.lines[at], paths[at]))
   charges = sample.receipt.bill.charges
