@@ -5,7 +5,7 @@ import ./folding { Threshold }
 import ./pages/front
 import ./pages/fund_page
 import ./pages/layout { Site }
-import ./pages/line_page { Trails }
+import ./pages/line_page { Snippets }
 import ./pages/method_page
 import ./pages/receipt_page { Sample }
 import ./pages/tax_page
@@ -29,11 +29,11 @@ pub fn parts_of(region: Region) -> List<Part> {
   parts
 }
 
-pub type Generator { site: Site, trails: Trails }
+pub type Generator { site: Site, snippets: Snippets }
 
 pub fn Generator.new(region: Region, title: Str, threshold: Threshold) -> Generator {
   site = Site.new(region, title, threshold)
-  Generator { trails: Trails.new(site), site }
+  Generator { snippets: Snippets.new(site), site }
 }
 
 // Passes `add` the path and the contents of each file.
@@ -57,7 +57,7 @@ pub fn Generator.generate<E>(self, part: Part, add: fn(Str, Str) fails E) {
 
       add(@site.receipt_path(area, home), receipt_page.render(@site, sample).text())
       for at, path in @site.line_paths(area, home, sample.receipt) {
-        add(path, line_page.render(@site, @trails, sample, sample.receipt.lines[at]).text())
+        add(path, line_page.render(@site, @snippets, sample, sample.receipt.lines[at]).text())
       }
     }
   }

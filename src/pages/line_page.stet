@@ -11,23 +11,23 @@ import ../tied { Source }
 import ./layout { Level, Site, amount_table, aside, paragraph }
 import ./receipt_page { Sample }
 
-// How each tax reaches each service, and what else pays for it. That's the same for every home, so
-// it's written just once.
-pub type Trails { by_payment: Map<(TaxId, ServiceId), Html>, budgets: List<ServiceBudget> }
+// The pieces of these pages that are the same for every home, and so are written just once: the
+// routes from each tax to each service, and each service's budget.
+pub type Snippets { route_lists: Map<(TaxId, ServiceId), Html>, budgets: List<ServiceBudget> }
 
 // A service's budget, and a row for each of its tied sources, largest first.
 data ServiceBudget { summary: Html, tied: Usd, rows: List<TiedRow> }
 data TiedRow { source: Source, amount: Usd, html: Html }
 
-pub fn Trails.new(site: Site) -> Trails {
-  var by_payment = Map<(TaxId, ServiceId), Html>()
+pub fn Snippets.new(site: Site) -> Snippets {
+  var route_lists = Map<(TaxId, ServiceId), Html>()
   for id: TaxId, traced in site.region.taxes {
     for service, outlets in traced.outlets.group_by(outlet => outlet.service) {
-      by_payment[(id, service)] = route_list(site, traced.routes, outlets)
+      route_lists[(id, service)] = route_list(site, traced.routes, outlets)
     }
   }
 
-  Trails { by_payment, budgets: site.region.costs.map(cost => service_budget(site, cost)) }
+  Snippets { route_lists, budgets: site.region.costs.map(cost => service_budget(site, cost)) }
 }
 
 fn service_budget(site: Site, cost: Cost) -> ServiceBudget {
@@ -86,21 +86,21 @@ const max_routes = 5
 // Takes one tax's outlets for one service, which has one in each fund that spends on it.
 fn route_list(site: Site, routes: Routes, outlets: [Outlet]) -> Html {
   largest_first = outlets.sorted_by(outlet => -outlet.share)
-  listed = largest_first.first_items(max_routes).map(outlet => trail(site, routes, outlet))
+  listed = largest_first.first_items(max_routes).map(outlet => route_item(site, routes, outlet))
   rest = outlets.size - listed.size
   "<ul class='routes'>{listed}</ul>{aside(if rest > 0 { "and {rest} more" } else { "" })}"
 }
 
-fn trail(site: Site, routes: Routes, outlet: Outlet) -> Html {
+fn route_item(site: Site, routes: Routes, outlet: Outlet) -> Html {
   stops: List<Html> = routes.to(outlet.fund).map(fund => "{site.fund_link(:receipt, fund)} → ")
   "<li>{stops}{site.region.budget.services[outlet.service].name}</li>"
 }
 
-pub fn render(site: Site, trails: Trails, sample: Sample, line: Line) -> Html {
+pub fn render(site: Site, snippets: Snippets, sample: Sample, line: Line) -> Html {
   total = sample.receipt.bill.total()
   back = Level.receipt.link(site.receipt_path(sample.area, sample.home), sample.name(site))
   is_folded = line.label is not :service(_)
-  sections = line.items().map(item => item_section(site, trails, sample, item, is_folded))
+  sections = line.items().map(item => item_section(site, snippets, sample, item, is_folded))
 
   site.page(:receipt, sample.receipt.title_of(site.region.budget, line), """
     <p class="lead">This line is <b>{dollars(line.amount())}</b>, or {percent(line.amount(), total)}
@@ -120,13 +120,19 @@ fn reason_for_folding(site: Site, line: Line) -> Text {
   }
 }
 
-fn item_section(site: Site, trails: Trails, sample: Sample, item: Item, is_folded: Bool) -> Html {
+fn item_section(
+  site: Site,
+  snippets: Snippets,
+  sample: Sample,
+  item: Item,
+  is_folded: Bool,
+) -> Html {
   service = site.region.budget.services[item.service]
-  budget = trails.budgets[Int(item.service)]
+  budget = snippets.budgets[Int(item.service)]
   heading: Html = if is_folded { "<h2>{service.name}</h2>" } else { "" }
   rows = item.payments
     .sorted_by(payment => -payment.amount)
-    .map(payment => payment_row(site, trails, sample, payment))
+    .map(payment => payment_row(site, snippets, sample, payment))
   """
     {heading}
     {paragraph(service.about)}
@@ -136,10 +142,10 @@ fn item_section(site: Site, trails: Trails, sample: Sample, item: Item, is_folde
     """
 }
 
-fn payment_row(site: Site, trails: Trails, sample: Sample, payment: Payment) -> Html {
+fn payment_row(site: Site, snippets: Snippets, sample: Sample, payment: Payment) -> Html {
   charge = sample.receipt.bill.charges.first_where(charge => charge.tax == payment.tax)
     else panic("a payment is part of a charge")
-  routes = trails.by_payment.get((payment.tax, payment.service))
+  routes = snippets.route_lists.get((payment.tax, payment.service))
     else panic("a tax has an outlet for each service that it pays for")
 
   var share = "{percent(payment.amount, charge.amount)} of the {dollars(charge.amount)} that this tax charges."
