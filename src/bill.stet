@@ -81,11 +81,12 @@ fn payments_of(region: Region, charge: Charge) -> List<Payment> {
     payment.tax == charge.tax and payment.amount > 0 and keeps_earmark(region, payment)
   }
 
-  traced = region.taxes[charge.tax]
+  parts = region.taxes[charge.tax].divide(charge.amount)
   var payments = List<Payment>()
-  for at, amount in traced.divide(charge.amount) {
-    if amount == 0 { continue }
-    payments.push(Payment { tax: charge.tax, service: traced.shares[at].service, amount })
+  payments.reserve(parts.size)
+  for part in parts {
+    if part.amount == 0 { continue }
+    payments.push(Payment { tax: charge.tax, service: part.service, amount: part.amount })
   }
 
   payments

@@ -91,12 +91,10 @@ fn print_cost(name: Str, spent: Usd, tied: Usd) {
 }
 
 fn destinations(region: Region, traced: TracedTax) -> Text {
-  parts = traced.divide(tax.sample_amount)
-  List
-    .filled_by(parts.size, at => (traced.shares[at].service, parts[at]))
-    .filter(((_, amount)) => amount > 0)
-    .sorted()
-    .map(((service, amount)) => "{region.budget.services[service].name} {dollars(amount)}")
+  traced.divide(tax.sample_amount)
+    .filter(part => part.amount > 0)
+    .sorted_by(part => part.service)
+    .map(part => "{region.budget.services[part.service].name} {dollars(part.amount)}")
     .join("; ")
 }
 

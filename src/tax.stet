@@ -92,19 +92,32 @@ pub fn TracedTax.retraced(self, budget: Budget) -> TracedTax? {
   TracedTax { ..try trace_tax(budget, @tax), is_mixed: @is_mixed }
 }
 
-// Returns the part of an amount that goes to each of `shares`. Each is rounded down, and the cents
-// that are left go to those that lost the most.
-pub fn TracedTax.divide(self, amount: Usd) -> List<Usd> {
+// What one service gets of an amount. `weight` is its share before any rounding.
+pub data Allotment { service: ServiceId, weight: Weight, amount: Usd }
+
+// Returns an allotment for each of `shares`. Each is rounded down, and the cents that are left go
+// to those that lost the most.
+pub fn TracedTax.divide(self, amount: Usd) -> List<Allotment> {
   require amount >= 0
   claim result.size == @shares.size
-  claim result.sum() == amount
-  claim every part in result { part >= 0 }
+  claim every at, share in @shares {
+    result[at].service == share.service and result[at].weight == share.weight
+  }
+
+  claim result.sum(part => part.amount) == amount
+  claim every part in result { part.amount >= 0 }
 
   // Rounding moves less than a cent to or from any service.
   claim every at, share in @shares {
     whole = @shares.map(each => each.weight).sum()
-    (result[at].units * whole - amount.units * share.weight).abs() < whole
+    (result[at].amount.units * whole - amount.units * share.weight).abs() < whole
   }
 
-  amount.split_by_weights(@shares.map(share => share.weight)) else panic("weights are positive")
+  amounts =
+    amount.split_by_weights(@shares.map(share => share.weight)) else panic("weights are positive")
+  List.filled_by(amounts.size, at => Allotment {
+    service: @shares[at].service,
+    weight: @shares[at].weight,
+    amount: amounts[at],
+  })
 }

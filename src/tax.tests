@@ -19,7 +19,7 @@ fn divided(entries: [BudgetEntry], purposes: List<ServiceNumber>?, amount: Usd) 
 
   traced = try trace_tax(budget, Tax { ..plain_tax(budget), earmark })
   var parts = List.filled(service_count, Usd(0))
-  for at, part in traced.divide(amount) { parts[Int(traced.shares[at].service)] += part }
+  for part in traced.divide(amount) { parts[Int(part.service)] += part.amount }
   parts
 }
 
@@ -71,7 +71,8 @@ fn long_chain(length: Int) -> Budget {
 test "a tax is followed down a chain of funds so long that its share dwindles to nothing" {
   budget = long_chain(120)
   traced = trace_tax(budget, plain_tax(budget)) else panic("the first fund spends it")
-  expect traced.divide(10_000_000).filter(part => part > 0) == [9_999_990, 9.99, 0.01]
+  expect traced.divide(10_000_000).map(part => part.amount).filter(amount => amount > 0)
+    == [9_999_990, 9.99, 0.01]
 }
 
 test "an earmark down a chain of funds gets all of its tax, unless a float can't hold its share" {
@@ -79,7 +80,7 @@ test "an earmark down a chain of funds gets all of its tax, unless a float can't
   far = each(95..120)
   earmark = Earmark { purposes: [], services: [service_id(budget, far)] }
   if trace_tax(budget, Tax { ..plain_tax(budget), earmark }) is some(traced) {
-    expect traced.divide(50) == [50] and Int(traced.shares[0].service) == far
+    expect traced.divide(50).map(part => (Int(part.service), part.amount)) == [(far, 50)]
   } else {
     expect far > 100
   }

@@ -24,12 +24,8 @@ fn left_in(files: DataFiles) -> List<Text> {
 fn shares_in(files: DataFiles) -> List<Text> {
   region = files.load()
   region.taxes.map(traced => {
-    parts = traced.divide(100)
-    List
-      .filled_by(
-        parts.size,
-        at => "{region.budget.services[traced.shares[at].service].name} {parts[at]}",
-      )
+    traced.divide(100)
+      .map(part => "{region.budget.services[part.service].name} {part.amount}")
       .join(", ")
   })
 }

@@ -14,7 +14,7 @@ pub fn render(site: Site, id: TaxId) -> Html {
     {paragraph(traced.tax.about)}
     <p class="lead">{rate_of(traced.tax)}</p>
     <p>It's paid into {site.fund_link(:topic, traced.tax.fund)}. {earmark_of(traced)}</p>
-    {destinations(site, traced)}
+    {sample_table(site, traced)}
     <h2>About {district.name}</h2>
     {paragraph(district.about)}
     <p>It covers: {areas.join(" · ")}</p>
@@ -40,14 +40,14 @@ fn earmark_of(traced: TracedTax) -> Text {
   "{purposes} That fund also pays for other things, which get none of this tax."
 }
 
-fn destinations(site: Site, traced: TracedTax) -> Html {
+fn sample_table(site: Site, traced: TracedTax) -> Html {
   parts = traced.divide(sample_amount)
-  rows = List.filled_by(parts.size, at => at).sorted_by(at => -traced.shares[at].weight).map(at => {
-    service = site.region.budget.services[traced.shares[at].service]
+  rows = parts.sorted_by(part => -part.weight).map(part => {
+    (service, amount) = (site.region.budget.services[part.service], part.amount)
 
     // A share that rounds to none or all of the sample isn't 0% or 100% of a larger charge.
-    nearly = if parts.size == 1 { parts[at] } else { parts[at].clamp(0.01, sample_amount - 0.01) }
-    share_row("{service.name}", parts[at], sample_amount, percent(nearly, sample_amount))
+    nearly = if parts.size == 1 { amount } else { amount.clamp(0.01, sample_amount - 0.01) }
+    share_row("{service.name}", amount, sample_amount, percent(nearly, sample_amount))
   })
 
   amount_table("Where each {short_dollars(sample_amount)} ends up", rows, sample_amount)

@@ -54,11 +54,11 @@ test "each tax's page has its own rate, fund, earmark, services and areas" (seed
 
     traced = region.taxes[tax]
     var expected: List<Text> = ["Total $100.00"]
-    for at, part in traced.divide(100) {
-      var share = percent(part, 100)
-      if part == 0 { share = "<0.1%" }
-      if part == 100 and traced.shares.size > 1 { share = ">99.9%" }
-      expected.push("Service {Int(traced.shares[at].service)} {dollars(part)} {share}")
+    for part in traced.divide(100) {
+      var share = percent(part.amount, 100)
+      if part.amount == 0 { share = "<0.1%" }
+      if part.amount == 100 and traced.shares.size > 1 { share = ">99.9%" }
+      expected.push("Service {Int(part.service)} {dollars(part.amount)} {share}")
     }
 
     expect rows_in(page, "Where each $100 ends up").sorted() == expected.sorted()
