@@ -3,15 +3,13 @@ import cli
 import error
 import io
 import printf
-import ./bill
 import ./folding { Threshold }
 import ./loading { Invalid }
-import ./money { Usd, dollars }
 import ./publish { Changed, Locked, Occupied }
-import ./region { AreaId, Region }
+import ./region { Region }
+import ./reports
 import ./sheet { Sheet }
 import ./site
-import ./tax { TracedTax }
 
 // Nothing is written until the figures have been loaded, and then only by replacing the site.
 claim before publish.replace_site(_, _, _) { loading.load returned _ }
@@ -64,40 +62,6 @@ fn read_region(folder: Path) -> Region {
   })
 }
 
-// Volunteers can compare these with real bills before they publish.
-fn print_bills(region: Region) {
-  for id: AreaId, area in region.areas {
-    for home in region.homes {
-      total = bill.bill_for(region, id, home.value).total()
-      print_line("{area.name}, {home.name}: {dollars(total)}")
-    }
-  }
-}
-
-// Volunteers can compare these with the published budget.
-fn print_costs(region: Region) {
-  for at, cost in region.costs {
-    print_cost(region.budget.services[at].name, cost.spent, cost.tied)
-  }
-
-  print_cost("Total", region.costs.sum(cost => cost.spent), region.costs.sum(cost => cost.tied))
-  for traced in region.taxes {
-    print_line("{region.full_name(traced.tax)}: {destinations(region, traced)}")
-  }
-}
-
-fn print_cost(name: Str, spent: Usd, tied: Usd) {
-  print_line("{name}: {dollars(spent)} spent, {dollars(tied)} tied, {dollars(spent - tied)} left")
-}
-
-fn destinations(region: Region, traced: TracedTax) -> Text {
-  traced.divide(tax.sample_amount)
-    .filter(part => part.amount > 0)
-    .sorted_by(part => part.service)
-    .map(part => "{region.budget.services[part.service].name} {dollars(part.amount)}")
-    .join("; ")
-}
-
 fn print_line(text: Str) { Console.print(printf.replace_control_chars(text)) }
 
 fn build(region: Region, folder: Path, options: Build) {
@@ -127,8 +91,8 @@ fn run(command: Command) {
   claim if command is :check(_) | :costs(_) { publish.replace_site never called }
 
   match command {
-    :check(data) => print_bills(read_region(data.path()))
-    :costs(data) => print_costs(read_region(data.path()))
+    :check(data) => reports.bills(read_region(data.path()), print_line)
+    :costs(data) => reports.costs(read_region(data.path()), print_line)
     :build(data, folder, options) => build(read_region(data.path()), folder.path(), options)
   }
 }
