@@ -5,7 +5,7 @@ import ./data_files { DataFiles, small_county }
 import ./fixtures { fund_count, service_count }
 import ./money { Usd, dollars, short_dollars }
 import ./pages/reading {
-  between, heading_of, number_after, page_at, parse_dollars, rows_in, site_of,
+  between, heading_of, number_after, page_at, parse_dollars, rows_in, services_on, site_of,
 }
 
 test "names are shown as text, whatever is in them" {
@@ -105,10 +105,7 @@ test "an area's pages name no district that doesn't cover it, and still count al
     }
 
     if path.ends_with("index.html") { continue }
-    headings = between(page, "<h2>", "</h2>")
-    services = if headings.is_empty() { List.filled(1, heading_of(page)) } else { headings }
-    expect rows_in(page, "Tied money in its budget") == services.flat_map(
-      name => tied_rows(county, area, region.costs[number_after(name, "Service")])
-    )
+    expect rows_in(page, "Tied money in its budget") == services_on(page)
+      .flat_map(name => tied_rows(county, area, region.costs[number_after(name, "Service")]))
   }
 }

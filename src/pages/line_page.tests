@@ -6,7 +6,7 @@ import ../money { Amount }
 import ../region { AreaId }
 import ./reading {
   amount_cells, amounts_in, between, heading_of, number_after, page_at, page_behind, rows_in,
-  site_of, words_in,
+  services_on, site_of, words_in,
 }
 
 fn routes_on(page: Str) -> List<Text> {
@@ -211,8 +211,7 @@ data Paid { tax: Int, service: Int, amount: Usd }
 
 // Reads a line's page, and checks its totals and its percentages on the way.
 fn payments_on(page: Str, county: County, value: Usd) -> List<Paid> {
-  headings = between(page, "<h2>", "</h2>")
-  services = if headings.is_empty() { List.filled(1, heading_of(page)) } else { headings }
+  services = services_on(page)
   tables = between(page, "<table>", "</table>")
   expect tables.size == services.size
 

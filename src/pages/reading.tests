@@ -32,6 +32,12 @@ pub fn page_behind(files: Map<Text, Text>, html: Str) -> Text {
 
 pub fn heading_of(page: Str) -> Text { between(page, "<h1>", "</h1>")[0] }
 
+// Returns the services that a line's page is about. Only a folded line has a heading for each.
+pub fn services_on(page: Str) -> List<Text> {
+  headings = between(page, "<h2>", "</h2>")
+  if headings.is_empty() { [heading_of(page)] } else { headings }
+}
+
 // Returns the words of some HTML, with one space between each two.
 pub fn words_in(html: Str) -> Text {
   text = between(">{html}<", ">", "<")
