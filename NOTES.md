@@ -9,8 +9,8 @@
 5. Nothing is paid for twice: tied money never exceeds a service's spending, and my general tax pays
    nothing toward a service that's wholly covered.
 6. Revenues and `raises` never change a bill's total.
-7. A mistake in the figures is reported, and never published as a receipt. Revenues that I misnamed
-   in the way that README.md describes are such a mistake, and are never passed over.
+7. A mistake in the figures is reported, and never published as a receipt. Nor are receipts
+   published without revenues that I saved under a name like revenues.csv (see README.md).
 8. Building the site never leaves half a site, or a page of a home or an area that I've removed.
 9. A build never destroys a file that the program didn't write. Litter, and the first two limits of
    the site's folder below, are the exceptions.
@@ -117,11 +117,11 @@
   then the only name like it, that gets the plain `zone-a`, which may once have been the other's.
 
 ### Of the site's folder
-- The program changes nothing but the site's folder. That's checked before the pages are written,
-  and again after. A file that's saved there between that last check and the swap is lost, with no
-  message. That gap is about a sixth of a large build's time, and more on a slow disk. What's
-  written later to a hidden file that was already open is lost too, as with `build data site >
-  site/.log`.
+- The program changes nothing but the site's folder. It looks there for other people's files before
+  the pages are written, and again after. A file that's saved between that last look and the swap is
+  lost, with no message. That gap is about a sixth of a large build's time, and more on a slow disk.
+  What's written later to a hidden file that was already open is lost too, as with
+  `build data site > site/.log`.
 - Any plain file with the name of one of the last build's files is replaced with no message, even a
   volunteer's own style.css or index.html. So is an empty folder that isn't hidden.
 - Hidden things are copied at each build, so a large `.git` slows it. A copy has the same bytes,

@@ -8,7 +8,7 @@ and fund.
 
 ## Try it
 The folder example/ holds a made-up county. With Stet installed, run these from the top of the
-project. The first takes a few minutes, since it proves and tests the program before it builds it.
+project. The first takes a minute or two, since it proves and tests the program before it builds it.
 
     $ stet release -o out/tax-receipts
     $ out/tax-receipts build example site --title "Alder County Tax Receipts"
@@ -84,8 +84,8 @@ change no share.
    a tied tax in that way too.
 3. It comes off the spending that it pays for, and off each transfer every time it crosses it,
    except on trips that circle back to its own fund.
-4. It's refused at its line if it would overdraw any spending or transfer, or reaches none of its
-   purposes. Later sources then aren't tried.
+4. It's refused at its line if it would overdraw any spending or transfer by half a cent or more, or
+   reaches none of its purposes. Later sources then aren't tried.
 5. Every other tax is followed through what's left at the end, and is refused at its line if that
    has nothing it may pay for.
 
@@ -129,9 +129,9 @@ those are printed or put on a page.
   tied money adds up to the tied revenues and `raises`, to the cent, and no service has more than is
   spent on it. A tax with no earmark is given no share of a service that's wholly covered.
 - **Your files.** `check` and `costs` never write. A build writes nothing if any of the data is
-  refused, or if it finds anything in the site's folder but folders, hidden things and the last
-  build's files. Of what it finds there, it chooses to keep everything that's hidden, except litter
-  such as `.DS_Store` and its own list of files, and it chooses no old page.
+  refused, or if it finds anything in the site's folder but folders, hidden things, and plain files
+  whose names are on the list that the last build left. Of what it finds there, it chooses to keep
+  everything that's hidden, except that list and litter such as `.DS_Store`, and no old page.
 
 ### Only tested
 - **Reading the data.** Tests cover reading the files, splitting them into cells, reading numbers,
